@@ -1,0 +1,84 @@
+// Makes up a day's script. Keeping it fair is Script's job, and this file's is to make it a good
+// test of memory.
+import random { Rng }
+import ./board { Announcement, Board, Flight, Gate, gate_count }
+import ./script { Script }
+
+pub const smallest_group = 2
+pub const largest_group = 8
+
+pub type GroupSize = Int where smallest_group <= it <= largest_group
+
+const fewest_questions = 4
+const drafts_per_question = 60
+
+// A larger group asks more, so that a few lucky questions can't carry it.
+pub fn questions_for(size: GroupSize) -> Int { max(size, fewest_questions) }
+
+pub fn plan_day(size: GroupSize, edit rng: Rng) -> Script {
+  opening = Board.opening(rng.sample(every_gate(), size)) else panic("a sample has no repeats")
+  var script = Script(opening), asker: Flight = rng.below(size)
+  for question in 0..questions_for(size) {
+    // The first run is longer, to stir the whole group before anyone asks.
+    changes = if question == 0 { max(size, 3) } else { rng.between(2, 4) }
+    add_question(edit script, asker, changes, edit rng)
+    asker = another_flight(asker, size, edit rng)
+  }
+
+  script
+}
+
+// The asker is chosen first and the changes are drafted to suit, since choosing among whoever could
+// fairly ask would favor the flights that have just moved.
+fn add_question(edit script: Script, asker: Flight, changes: Int, edit rng: Rng) {
+  settled = script.beats.size
+  for _ in 0..drafts_per_question {
+    for _ in 0..changes { add(edit script, random_change(script, edit rng)) }
+    if is_worth_asking(script, asker) and script.ask(asker) { return }
+    script.cut_back_to(settled)
+  }
+
+  add(edit script, random_move(script.latest().board, asker, edit rng))
+  if not script.ask(asker) { panic("a gate that has just been left is empty") }
+}
+
+fn add(edit script: Script, announcement: Announcement) {
+  if not script.announce(announcement) { panic("the planner proposed an impossible change") }
+}
+
+// The flight has to have moved since its gate was last given away by a question, but not in the
+// announcement that has only just gone.
+fn is_worth_asking(script: Script, asker: Flight) -> Bool {
+  last_asked = script.beats.find_last_where(beat => beat.cue == :ask(asker)) else 0
+  script.beats[last_asked..].any(beat => beat.cue.moves(asker))
+    and not script.latest().cue.moves(asker)
+}
+
+fn random_change(script: Script, edit rng: Rng) -> Announcement {
+  latest = script.latest()
+  size = latest.board.flight_count()
+
+  // After a question, a gate is no longer one that has "just" been left.
+  if latest.cue is :announce(_) and latest.board.leaver is some(leaver) and rng.chance(0.6) {
+    return :takeover(another_flight(leaver, size, edit rng), leaver)
+  }
+
+  // Two swaps running could look like one announcement.
+  flight = rng.below(size)
+  if latest.cue is not :announce(:swap(_, _)) and rng.chance(0.4) {
+    return :swap(flight, another_flight(flight, size, edit rng))
+  }
+
+  random_move(latest.board, flight, edit rng)
+}
+
+fn random_move(board: Board, flight: Flight, edit rng: Rng) -> Announcement {
+  empty_gates = every_gate().filter(gate => board.is_empty_at(gate))
+  :move(flight, rng.choice(empty_gates) else panic("there are more gates than flights"))
+}
+
+fn another_flight(flight: Flight, size: Size, edit rng: Rng) -> Flight {
+  (flight + rng.between(1, size - 1)) % size
+}
+
+fn every_gate() -> List<Gate> { List.filled_by(gate_count, gate => Gate(gate)) }

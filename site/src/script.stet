@@ -1,0 +1,68 @@
+// All that the player is shown in one day, in order. A Script can't hold an announcement that makes
+// no sense or a question that's unfair, whatever the planner proposes.
+import ./board { Announcement, Board, Flight, follows }
+
+pub type Cue = opening | announce(Announcement) | ask(Flight)
+
+// One thing that's shown, and how the board stands once it has been.
+pub data Beat { cue: Cue, board: Board }
+
+pub type Script { pub readonly beats: List<Beat> }
+  claim @beats.size > 0 and @beats[0].cue == :opening
+  claim every track in @beats[0].board.tracks { track.former.is_empty() }
+  claim every at in 1..@beats.size { can_come_after(@beats[at - 1].board, @beats[at]) }
+
+// Only an announcement changes the board, and a question is only about a flight whose previous gate
+// is nobody's current gate.
+spec fn can_come_after(before: Board, beat: Beat) -> Bool {
+  match beat.cue {
+    :opening => false
+    :announce(announcement) => follows(before, announcement, beat.board)
+    :ask(flight) => beat.board == before and before.has_empty_previous_gate(flight)
+  }
+}
+
+pub fn Script.new(opening: Board) -> Script {
+  require opening.tracks.all(track => track.former.is_empty())
+
+  Script { beats: [Beat { cue: :opening, board: opening }] }
+}
+
+pub fn Script.latest(self) -> read Beat { @beats[@beats.size - 1] }
+
+// Returns false, and adds nothing, if the board doesn't allow the announcement.
+pub fn Script.announce(edit self, announcement: Announcement) -> Bool {
+  claim result == old @latest().board.allows(announcement)
+  claim if not result { identical(self, old self) }
+
+  if not @latest().board.allows(announcement) { return false }
+  @beats.push(Beat { cue: :announce(announcement), board: @latest().board.after(announcement) })
+  true
+}
+
+// Returns false, and adds nothing, if the question wouldn't be fair.
+pub fn Script.ask(edit self, flight: Flight) -> Bool {
+  claim result == old @latest().board.has_empty_previous_gate(flight)
+  claim if not result { identical(self, old self) }
+
+  if not @latest().board.has_empty_previous_gate(flight) { return false }
+  @beats.push(Beat { cue: :ask(flight), board: @latest().board })
+  true
+}
+
+pub fn Script.cut_back_to(edit self, size: Size) {
+  require size > 0
+
+  @beats.truncate(size)
+}
+
+pub fn Script.question_count(self) -> Size { @beats.count(beat => beat.cue is :ask(_)) }
+
+// Whether the cue is an announcement that sends this flight somewhere.
+pub fn Cue.moves(self, flight: Flight) -> Bool {
+  match self {
+    :announce(:move(named, _)) | :announce(:takeover(named, _)) => named == flight
+    :announce(:swap(first, second)) => first == flight or second == flight
+    :opening | :ask(_) => false
+  }
+}
