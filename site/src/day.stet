@@ -1,0 +1,104 @@
+// Plays through a script one beat at a time, and keeps the player's answers.
+import ./board { Announcement, Board, Flight, Gate }
+import ./script { Beat, Script }
+import ./verdict { Verdict, judge }
+
+// `at` is the question's position in the script.
+pub data Answer { at: Size, flight: Flight, chosen: Gate, verdict: Verdict }
+
+// What the screen has to show now.
+pub type Scene = opening | announcement(Announcement) | question(Flight) | outcome(Answer)
+
+// `at` is the position of the beat that's showing.
+pub type Day {
+  pub readonly script: Script,
+  pub readonly at: Size = 0,
+  pub readonly answers: List<Answer> = [],
+}
+  claim @at < @script.beats.size
+  // Each answer is judged by the board as it stood when its question was shown.
+  claim every answer in @answers {
+    answer.at <= @at and is_answer_to(answer, @script.beats[answer.at])
+  }
+  // No question is answered twice.
+  claim every later in 0..@answers.size {
+    every earlier in 0..later { @answers[earlier].at < @answers[later].at }
+  }
+
+spec fn is_answer_to(answer: Answer, beat: Beat) -> Bool {
+  beat.cue == :ask(answer.flight)
+    and answer.flight < beat.board.tracks.size
+    and answer.verdict == judge(beat.board, answer.flight, answer.chosen)
+}
+
+pub fn Day.new(take script: Script) -> Day {
+  claim result.at == 0 and result.answers.is_empty()
+
+  Day { script }
+}
+
+pub fn Day.board(self) -> read Board { @script.beats[@at].board }
+
+pub fn Day.group_size(self) -> Size { @board().flight_count() }
+
+pub fn Day.scene(self) -> Scene {
+  spec cue = @script.beats[@at].cue
+  claim if cue is :announce(announcement) { result == :announcement(announcement) }
+  claim if result is :question(flight) { @board().has_empty_previous_gate(flight) }
+  claim (result is :question(_)) == (cue is :ask(_) and @answers.all(answer => answer.at != @at))
+
+  match @script.beats[@at].cue {
+    :opening => :opening
+    :announce(announcement) => :announcement(announcement)
+    :ask(_) if @answers.last() is some(answer) and answer.at == @at => :outcome(answer)
+    :ask(flight) => :question(flight)
+  }
+}
+
+// Goes on to the very next beat, so that none is skipped. It does nothing while a question is
+// waiting, or at the last beat.
+pub fn Day.step(edit self) {
+  spec is_held = old @scene() is :question(_) or old @at + 1 == old @script.beats.size
+  claim @at == old @at + (if is_held { 0 } else { 1 })
+  claim identical(self, Day { ..old self, at: @at })
+
+  if @scene() is not :question(_) and not @is_at_last_beat() { @at += 1 }
+}
+
+// Sends whoever is asking to a gate. It returns none, and does nothing, if nobody is.
+pub fn Day.direct_to(edit self, chosen: Gate) -> Verdict? {
+  claim (result is not none) == (old @scene() is :question(_))
+  claim if result is some(verdict) {
+    @scene() is :outcome(answer)
+      and answer.chosen == chosen
+      and answer.verdict == verdict
+      and @answers == old @answers + [answer]
+  } else {
+    @answers == old @answers
+  }
+
+  claim identical(@script, old @script) and @at == old @at
+
+  :question(flight) = @scene() else return none
+  verdict = judge(@board(), flight, chosen)
+  @answers.push(Answer { at: @at, flight, chosen, verdict })
+  verdict
+}
+
+pub fn Day.is_at_last_beat(self) -> Bool { @at + 1 == @script.beats.size }
+
+pub fn Day.is_over(self) -> Bool { @is_at_last_beat() and @scene() is not :question(_) }
+
+pub fn Day.board_at(self, answer: Answer) -> read Board { @script.beats[answer.at].board }
+
+// How many announcements have been shown, counting the one that's showing.
+pub fn Day.changes_shown(self) -> Size {
+  @script.beats[..=@at].count(beat => beat.cue is :announce(_))
+}
+
+pub fn Day.count(self, verdict: Verdict) -> Size {
+  @answers.count(answer => answer.verdict == verdict)
+}
+
+// The player has kept a group current if at most one of their answers was wrong.
+pub fn Day.was_kept_current(self) -> Bool { @is_over() and @answers.size - @count(:right) <= 1 }

@@ -1,0 +1,49 @@
+fn finish_today(edit week: Week, is_good: Bool) {
+  while not week.today.is_over() {
+    if week.today.scene() is :question(flight) {
+      board = week.today.board()
+      previous = board.previous_gate_of(flight) else panic("an asker has moved")
+      _ = week.direct_to(if is_good { board.gate_of(flight) } else { previous })
+    } else {
+      week.step()
+    }
+  }
+}
+
+fn sizes_after(first_size: GroupSize, good_days: [Bool]) -> List<Int> {
+  var week = Week(first_size, 1)
+  for is_good in good_days {
+    finish_today(edit week, is_good)
+    week.begin_tomorrow()
+  }
+
+  week.finished_days().map(day => Int(day.group_size()))
+}
+
+test "the group grows after a good day and shrinks after a bad one" {
+  expect sizes_after(3, [true, true, false, true, false]) == [3, 4, 5, 4, 5]
+}
+
+test "the group stays between two and eight" {
+  expect sizes_after(3, [false, false, false, true, true]) == [3, 2, 2, 2, 3]
+  expect sizes_after(7, [true, true, true, false, true]) == [7, 8, 8, 8, 7]
+}
+
+test "there's no day after Friday" {
+  expect sizes_after(2, [true, true, true, true, true, true]) == [2, 3, 4, 5, 6]
+}
+
+test "a day that's under way can't be skipped, and isn't reported" {
+  var week = Week(3, 1)
+  week.step()
+  week.begin_tomorrow()
+  expect week.weekday() == 0 and week.today.at == 1
+  expect week.finished_days().is_empty()
+}
+
+test "two days of one size have different scripts" {
+  var week = Week(2, 1)
+  finish_today(edit week, false)
+  week.begin_tomorrow()
+  expect week.today.script != week.earlier_days[0].script
+}
