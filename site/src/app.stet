@@ -1,7 +1,12 @@
+import ./play { Play }
+import ./session
 import ./welcome { Welcome }
 
 view Page() {
   <main class="dark">
-    <Welcome/>
+    match session.screen {
+      :welcome => <Welcome/>
+      :playing => <Play/>
+    }
   </main>
 }

@@ -1,7 +1,8 @@
 .welcome {
   display: grid;
+  grid-template-columns: minmax(0, 1fr);
   gap: 1.25rem;
-  max-width: 62rem;
+  width: min(100%, 62rem);
   margin: auto;
   padding: 1.75rem 1rem;
 }
@@ -24,7 +25,6 @@ h1 { display: grid; gap: 0.14em; margin: 0; font-size: clamp(1.1rem, 5.7vw, 2.9r
   gap: 1.5%;
   margin: 0;
   padding: 1.25rem 1rem 0.6rem;
-  border-radius: 1rem 1rem 0 0;
   background: linear-gradient(#7fb6e6, #fbdcb0 62%, #c9b898 62%, var(--floor) 65%);
   color: var(--ink);
   font-size: 0.85rem;
@@ -34,3 +34,59 @@ h1 { display: grid; gap: 0.14em; margin: 0; font-size: clamp(1.1rem, 5.7vw, 2.9r
 }
 
 .lineup li { flex: 0 1 5.5rem; min-width: 0; }
+
+.check-in { overflow: hidden; border: 1px solid var(--line); border-radius: 1rem; background: var(--panel); }
+
+.choices {
+  display: flex;
+  flex-wrap: wrap;
+  align-items: end;
+  justify-content: center;
+  gap: 0.9rem 2rem;
+  padding: 0.9rem 1rem 1rem;
+}
+
+.choices > div { display: grid; gap: 0.3rem; }
+.choices span { color: var(--soft); font-size: 0.85rem; }
+.segmented button { flex: 1; }
+.segmented [aria-pressed="true"] { background: #f4f1e8; color: var(--ink); }
+.start { min-height: 3rem; padding-inline: 1.75rem; font-size: 1.1rem; font-weight: 700; }
+
+.examples { display: grid; gap: 0.7rem; color: var(--soft); text-align: center; }
+.examples p { margin: 0; }
+.examples b { color: white; }
+
+.examples ol {
+  display: grid;
+  grid-template-columns: repeat(auto-fit, minmax(17rem, 1fr));
+  gap: 0.75rem;
+  margin: 0;
+  padding: 0;
+  list-style: none;
+}
+
+.examples li {
+  display: grid;
+  gap: 0.5rem;
+  padding: 0.75rem 0.5rem;
+  border: 1px solid #39415a;
+  border-radius: 0.75rem;
+  background: var(--sign);
+  font-size: 1.15rem;
+}
+
+.examples li p { font-size: 0.9rem; }
+
+h2 {
+  margin: 0;
+  color: var(--yellow);
+  font-size: 0.75rem;
+  letter-spacing: 0.14em;
+  text-transform: uppercase;
+}
+
+@media (max-width: 40rem) {
+  .pitch { font-size: 1rem; }
+  .choices > * { width: 100%; }
+  .segmented { width: 100%; }
+}

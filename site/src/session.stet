@@ -1,0 +1,62 @@
+// The week that's being played, and the clock that moves it along.
+import ./cast { group_for }
+import ./settings { Pace }
+import ./week { Week }
+
+// A double click on the button before mustn't dismiss the opening board unread.
+const shortest_opening = 1s
+
+pub type Screen = welcome | playing
+
+pub var screen = Screen.welcome
+
+// The seed is drawn ahead, so that the first screen can show Monday's group.
+pub var next_seed = new_seed()
+pub var week = Week(3, 0)
+
+// A week keeps its own pace, even if the setting is changed in another tab.
+pub var pace = Pace.brisk
+
+// Whether the opening board has been up for long enough.
+pub var has_settled = false
+
+pub live scene = @week.today.scene()
+pub live group = group_for(@week.seed, @week.weekday(), @week.today.group_size())
+
+fn new_seed() -> Int { Random.below(1_000_000_000) }
+
+pub fn start_week() {
+  @week = Week(settings.first_size, @next_seed)
+  @next_seed = new_seed()
+  @pace = settings.pace
+  @has_settled = false
+  @screen = :playing
+}
+
+pub fn dismiss_opening() {
+  if @scene == :opening and @has_settled { go_on() }
+}
+
+fn go_on() {
+  @has_settled = false
+  @week.step()
+}
+
+task play_scene {
+  run while @screen == :playing
+  restart on @scene, @week.today.at
+
+  // A scene's time only starts once the browser is drawing it.
+  _ = await Window.next_frame()
+  match @scene {
+    :opening => {
+      await sleep(shortest_opening)
+      @has_settled = true
+    }
+    :announcement(_) => {
+      await sleep(@pace.time)
+      go_on()
+    }
+    :question(_) | :outcome(_) => return
+  }
+}

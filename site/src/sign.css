@@ -1,0 +1,63 @@
+/* The height is fixed, so that the gates below never move under the pointer. */
+.sign {
+  position: relative;
+  display: grid;
+  grid-template: auto minmax(0, 1fr) auto / minmax(0, 1fr);
+  place-items: center;
+  height: 13.5rem;
+  padding: 0.8rem 1rem 0.9rem;
+  overflow: hidden;
+  border: 3px solid #39415a;
+  border-radius: 1rem;
+  background: var(--sign);
+  box-shadow: 0 0.75rem 2rem rgb(0 0 0 / 0.4);
+  text-align: center;
+}
+
+h2 {
+  margin: 0;
+  color: var(--yellow);
+  font-size: 0.85rem;
+  letter-spacing: 0.14em;
+  text-transform: uppercase;
+}
+
+p { margin: 0; color: var(--soft); }
+.headline { font-size: clamp(1.9rem, 4.2vw, 3rem); }
+.sentence { color: #e6eaf5; font-size: 1.2rem; text-wrap: balance; }
+footer { display: flex; align-items: center; justify-content: center; gap: 1rem; }
+
+.departures {
+  display: flex;
+  flex-wrap: wrap;
+  justify-content: center;
+  gap: 0.35em 1.2em;
+  margin: 0;
+  padding: 0;
+  font-size: clamp(1rem, 2.8vw, 1.75rem);
+  list-style: none;
+}
+
+.departures.crowded { font-size: clamp(0.8rem, 1.65vw, 1.25rem); }
+.departures li { display: flex; justify-content: space-between; width: 11em; }
+.departures:not(.crowded) { max-width: 24em; }
+
+.time-left {
+  position: absolute;
+  inset: auto 0 0;
+  height: 5px;
+  background: var(--yellow);
+  transform-origin: left;
+  animation: run-out linear forwards;
+}
+
+@keyframes run-out { to { scale: 0 1; } }
+
+@media (max-width: 40rem) {
+  .sign { height: 14rem; padding: 0.7rem 0.4rem 0.8rem; }
+  .sentence { font-size: 1.05rem; }
+  footer p { font-size: 0.85rem; }
+  .departures { font-size: 1.15rem; gap: 0.15em 1em; }
+  .departures:not(.crowded) { max-width: 12em; }
+  .departures.crowded { font-size: min(3.8vw, 1.1rem); gap: 0.35em 0.7em; }
+}
