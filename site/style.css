@@ -28,3 +28,8 @@ main {
   min-height: 100dvh;
   background: radial-gradient(90rem 40rem at 50% -10rem, #24325c, var(--night)) no-repeat;
 }
+
+.verdict-right { --verdict: #5fdc92; }
+.verdict-outdated { --verdict: #ffb03a; }
+.verdict-borrowed { --verdict: #6db6ff; }
+.verdict-invented { --verdict: #ff7fae; }

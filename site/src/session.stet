@@ -1,10 +1,16 @@
 // The week that's being played, and the clock that moves it along.
+import ./board { Gate }
 import ./cast { group_for }
+import ./day { Answer }
 import ./settings { Pace }
 import ./week { Week }
 
 // A double click on the button before mustn't dismiss the opening board unread.
 const shortest_opening = 1s
+
+pub const walking_time = 1200ms
+const time_to_read_praise = 1300ms
+const time_to_read_mistake = 3500ms
 
 pub type Screen = welcome | playing
 
@@ -17,10 +23,11 @@ pub var week = Week(3, 0)
 // A week keeps its own pace, even if the setting is changed in another tab.
 pub var pace = Pace.brisk
 
-// Whether the opening board has been up for long enough.
+// Whether the opening board has been up for long enough, or the traveler has reached their gate.
 pub var has_settled = false
 
 pub live scene = @week.today.scene()
+pub live answer: Answer? = if @scene is :outcome(given) { given } else { none }
 pub live group = group_for(@week.seed, @week.weekday(), @week.today.group_size())
 
 fn new_seed() -> Int { Random.below(1_000_000_000) }
@@ -36,6 +43,8 @@ pub fn start_week() {
 pub fn dismiss_opening() {
   if @scene == :opening and @has_settled { go_on() }
 }
+
+pub fn direct_to(gate: Gate) { _ = @week.direct_to(gate) }
 
 fn go_on() {
   @has_settled = false
@@ -57,6 +66,12 @@ task play_scene {
       await sleep(@pace.time)
       go_on()
     }
-    :question(_) | :outcome(_) => return
+    :question(_) => return
+    :outcome(given) => {
+      await sleep(walking_time)
+      @has_settled = true
+      await sleep(if given.verdict == :right { time_to_read_praise } else { time_to_read_mistake })
+      go_on()
+    }
   }
 }

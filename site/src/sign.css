@@ -24,6 +24,8 @@ h2 {
 
 p { margin: 0; color: var(--soft); }
 .headline { font-size: clamp(1.9rem, 4.2vw, 3rem); }
+.spoken { display: flex; align-items: center; gap: 0.4em; --portrait: 1.4em; }
+.spoken strong { color: var(--verdict); font-size: 0.85em; line-height: 1.1; }
 .sentence { color: #e6eaf5; font-size: 1.2rem; text-wrap: balance; }
 footer { display: flex; align-items: center; justify-content: center; gap: 1rem; }
 

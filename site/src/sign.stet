@@ -1,5 +1,8 @@
 // The big sign over the hall, which shows one thing at a time.
 import ./board { Announcement, gate_name }
+import ./cast { Traveler }
+import ./day { Answer }
+import ./figure { Portrait }
 import ./flaps { Flaps }
 import ./notice { FlightName, Notice }
 import ./session
@@ -13,7 +16,8 @@ pub view Sign() {
       :announcement(announcement) => {
         <Change key={session.week.today.at} announcement={announcement}/>
       }
-      :question(_) | :outcome(_) => <p>"Someone has a question."</p>
+      :question(flight) => <Question traveler={session.group[flight]}/>
+      :outcome(answer) => <Outcome answer={answer} traveler={session.group[answer.flight]}/>
     }
   </section>
 }
@@ -48,4 +52,37 @@ view Change(announcement: Announcement) {
   <div class="headline"><Notice announcement={announcement} group={session.group}/></div>
   <p class="sentence">{wording.announced(announcement, session.group)}</p>
   <div class="time-left" style.animation-duration="{session.pace.time.ms()}ms"></div>
+}
+
+view Question(traveler: Traveler) {
+  live today = session.week.today
+
+  <h2>"Question {@today.answers.size + 1} of {@today.script.question_count()}"</h2>
+  <div class="headline spoken">
+    <FlightName traveler={traveler}/>
+    <Flaps text="??" color="#ffc933"/>
+  </div>
+  <p class="sentence">"{traveler.person.called} asks, “Which gate for {traveler.city}?”"</p>
+}
+
+view Outcome(answer: Answer, traveler: Traveler) {
+  live today = session.week.today
+
+  <h2>"Question {@today.answers.size} of {@today.script.question_count()}"</h2>
+  if session.has_settled {
+    <div class="headline spoken verdict-{answer.verdict.name}">
+      <Portrait
+        person={traveler.person}
+        mood={if answer.verdict == :right { :happy } else { :glum }}
+      />
+      <strong>{answer.verdict.label}</strong>
+    </div>
+    <p class="sentence">{wording.explained(answer, @today.board(), traveler)}</p>
+  } else {
+    <div class="headline spoken">
+      <FlightName traveler={traveler}/>
+      <Flaps text={gate_name(answer.chosen)}/>
+    </div>
+    <p class="sentence">"{traveler.person.called} trudges off to {gate_name(answer.chosen)}…"</p>
+  }
 }

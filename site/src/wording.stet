@@ -1,6 +1,7 @@
 // The sentences that tell the player what has happened.
-import ./board { Announcement, gate_name }
+import ./board { Announcement, Board, gate_name }
 import ./cast { Traveler }
+import ./day { Answer }
 
 pub table kind_of(announcement: Announcement) -> Str {
   :move(_, _)     => "New gate"
@@ -15,5 +16,17 @@ pub fn announced(announcement: Announcement, group: [Traveler]) -> Text {
     :takeover(flight, leaver) => {
       "{group[flight].city} takes the gate that {group[leaver].city} just left."
     }
+  }
+}
+
+// It doesn't say whose gate a borrowed one is, since that would give away a later answer.
+pub fn explained(answer: Answer, board: Board, traveler: Traveler) -> Text {
+  (city, chosen) = (traveler.city, gate_name(answer.chosen))
+  right = gate_name(board.gate_of(answer.flight))
+  match answer.verdict {
+    :right => "{traveler.person.called} is in the right place. {city} is at {right}, for now."
+    :outdated => "{city} used to be at {chosen}, but it's at {right} now."
+    :borrowed => "Another flight has {chosen}. {city} is at {right}."
+    :invented => "{city} was never at {chosen}, and nobody is there. It's at {right}."
   }
 }
