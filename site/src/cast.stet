@@ -25,6 +25,8 @@ const cities: List<List<Text>> = [
   ["Madrid", "Dakar", "Taipei", "Warsaw", "Naples", "Austin", "Riga", "Cusco"],
 ]
 
+pub const longest_city = 6
+
 // The scripts use a seed's first few streams.
 const first_stream = 100
 

@@ -11,3 +11,7 @@ test "no city comes up twice in a week" { expect Set.of(cities.flat_map(day => d
 test "a smaller group is the start of a larger one" (seed: Int) {
   expect group_for(seed, 0, 3) == group_for(seed, 0, 6)[..3]
 }
+
+test "every city fits on the opening board" {
+  expect cities.all(day => day.all(city => city.size <= longest_city))
+}

@@ -36,9 +36,10 @@ pub view Notice(announcement: Announcement, group: List<Traveler>) {
   </div>
 }
 
-pub view FlightName(traveler: Traveler) {
+// Blank tiles fill it out to `width`, which lines up a column of them.
+pub view FlightName(traveler: Traveler, width: Size = 0) {
   <span class="flight">
     <Portrait person={traveler.person}/>
-    <Flaps text={traveler.city} color={traveler.person.color}/>
+    <Flaps text={traveler.city.pad_end(width)} color={traveler.person.color}/>
   </span>
 }

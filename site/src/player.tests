@@ -108,3 +108,24 @@ pub fn Player.answer(edit self, pick: Pick) -> (Text, Text) {
   wait(1300ms)
   (city, gate)
 }
+
+// Plays from the opening board to the evening's summary.
+pub fn Player.play_day(edit self, picks: [Pick]) {
+  @begin_day()
+  for pick in picks {
+    _ = @answer(pick)
+    @wait_for_next()
+  }
+
+  expect @heading().ends_with(" is over")
+}
+
+pub fn Player.leave_evening(self) { @tab.click(css(".sign button")) }
+
+// The labels of the badges inside an element.
+pub fn Player.marks_in(self, selector: Str) -> List<Text> {
+  List.filled_by(
+    @tab.count(css("{selector} .marks .mark")),
+    at => @tab.name_of(css("{selector} .marks .mark:nth-child({at + 1})")),
+  )
+}

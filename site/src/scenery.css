@@ -1,5 +1,4 @@
 .plane { display: block; width: 100%; height: 100%; overflow: visible; }
-.guide { fill: none; stroke: var(--yellow); stroke-opacity: 0.35; stroke-width: 1.5; }
 .bridge { fill: none; stroke: #5d688a; stroke-width: 9; stroke-linejoin: round; }
 .paint { transition: fill 0.2s; }
 .cabin { fill: #dde3f0; }

@@ -3,7 +3,6 @@
 // It points down the screen, at a gate on the far side of the hall.
 pub view Plane(color: Literal) {
   <svg class="plane" viewBox="-70 0 140 112" aria-hidden="true">
-    <path class="guide" d="M0 -40 V112 M-12 106 H12"/>
     <path class="bridge" d="M5 90 L24 97 V130"/>
     <g class="paint" fill={color}>
       <rect x="-25" y="56" width="9" height="17" rx="4"/>

@@ -26,8 +26,11 @@ pub var pace = Pace.brisk
 // Whether the opening board has been up for long enough, or the traveler has reached their gate.
 pub var has_settled = false
 
+// Whether the day's last outcome has given way to its summary.
+pub var is_evening = false
+
 pub live scene = @week.today.scene()
-pub live answer: Answer? = if @scene is :outcome(given) { given } else { none }
+pub live answer: Answer? = if @scene is :outcome(given) and not @is_evening { given } else { none }
 pub live group = group_for(@week.seed, @week.weekday(), @week.today.group_size())
 
 fn new_seed() -> Int { Random.below(1_000_000_000) }
@@ -36,9 +39,22 @@ pub fn start_week() {
   @week = Week(settings.first_size, @next_seed)
   @next_seed = new_seed()
   @pace = settings.pace
+  begin_day()
+}
+
+pub fn start_tomorrow() {
+  if not @is_evening { return }
+  @week.begin_tomorrow()
+  begin_day()
+}
+
+fn begin_day() {
   @has_settled = false
+  @is_evening = false
   @screen = :playing
 }
+
+pub fn go_home() { @screen = :welcome }
 
 pub fn dismiss_opening() {
   if @scene == :opening and @has_settled { go_on() }
@@ -48,11 +64,11 @@ pub fn direct_to(gate: Gate) { _ = @week.direct_to(gate) }
 
 fn go_on() {
   @has_settled = false
-  @week.step()
+  if @week.today.is_over() { @is_evening = true } else { @week.step() }
 }
 
 task play_scene {
-  run while @screen == :playing
+  run while @screen == :playing and not @is_evening
   restart on @scene, @week.today.at
 
   // A scene's time only starts once the browser is drawing it.

@@ -33,7 +33,7 @@ footer { display: flex; align-items: center; justify-content: center; gap: 1rem;
   display: flex;
   flex-wrap: wrap;
   justify-content: center;
-  gap: 0.35em 1.2em;
+  gap: 0.35em 1.6em;
   margin: 0;
   padding: 0;
   font-size: clamp(1rem, 2.8vw, 1.75rem);
@@ -41,8 +41,13 @@ footer { display: flex; align-items: center; justify-content: center; gap: 1rem;
 }
 
 .departures.crowded { font-size: clamp(0.8rem, 1.65vw, 1.25rem); }
-.departures li { display: flex; justify-content: space-between; width: 11em; }
-.departures:not(.crowded) { max-width: 24em; }
+.departures li { display: flex; gap: 0.3em; }
+.departures:not(.crowded) { max-width: 25em; }
+
+.summary { display: grid; gap: 0.4rem; }
+.summary .row { justify-content: center; gap: 0.2rem 1rem; font-size: 1.4rem; }
+.summary strong { font-size: 1.5em; line-height: 1.1; }
+footer button { padding-inline: 1.25rem; font-size: 1rem; font-weight: 700; }
 
 .time-left {
   position: absolute;

@@ -1,9 +1,10 @@
 // The big sign over the hall, which shows one thing at a time.
 import ./board { Announcement, gate_name }
-import ./cast { Traveler }
+import ./cast { Traveler, longest_city }
 import ./day { Answer }
 import ./figure { Portrait }
 import ./flaps { Flaps }
+import ./marks { Marks }
 import ./notice { FlightName, Notice }
 import ./session
 import ./week { weekdays }
@@ -17,6 +18,7 @@ pub view Sign() {
         <Change key={session.week.today.at} announcement={announcement}/>
       }
       :question(flight) => <Question traveler={session.group[flight]}/>
+      :outcome(_) if session.is_evening => <Evening/>
       :outcome(answer) => <Outcome answer={answer} traveler={session.group[answer.flight]}/>
     }
   </section>
@@ -28,7 +30,7 @@ view Departures() {
     for flight, traveler in session.group key traveler.city {
       gate = gate_name(session.week.today.board().gate_of(flight))
       <li>
-        <FlightName traveler={traveler}/>
+        <FlightName traveler={traveler} width={longest_city}/>
         <Flaps text={gate} color="#ffc933"/>
         <span class="sr-only">"{traveler.city} leaves from gate {gate}."</span>
       </li>
@@ -85,4 +87,26 @@ view Outcome(answer: Answer, traveler: Traveler) {
     </div>
     <p class="sentence">"{traveler.person.called} trudges off to {gate_name(answer.chosen)}…"</p>
   }
+}
+
+view Evening() {
+  live today = session.week.today
+
+  <h2>"{weekdays[session.week.weekday()]} is over"</h2>
+  <div class="summary">
+    <div class="row">
+      <strong>"{@today.count(:right)} of {@today.answers.size} right"</strong>
+      <Marks day={@today}/>
+    </div>
+    <p class="sentence">{wording.evening(session.week)}</p>
+  </div>
+  <footer>
+    if session.week.is_last_day() {
+      <button class="primary" autofocus on.click={session.go_home()}>"Finish"</button>
+    } else {
+      <button class="primary" autofocus on.click={session.start_tomorrow()}>
+        "On to {weekdays[session.week.weekday() + 1]}"
+      </button>
+    }
+  </footer>
 }

@@ -47,8 +47,8 @@
   touch-action: manipulation;
 }
 
-.stand { position: absolute; inset: 36% 3% 2%; }
-.far .stand { inset: 2% 3% 36%; }
+.stand { position: absolute; inset: 37% 3% 5%; }
+.far .stand { inset: 5% 3% 37%; }
 .gate:not(.far) .stand > :global(svg) { scale: 1 -1; }
 
 .number {

@@ -2,6 +2,7 @@
 import ./board { Announcement, Board, gate_name }
 import ./cast { Traveler }
 import ./day { Answer }
+import ./week { Week }
 
 pub table kind_of(announcement: Announcement) -> Str {
   :move(_, _)     => "New gate"
@@ -29,4 +30,17 @@ pub fn explained(answer: Answer, board: Board, traveler: Traveler) -> Text {
     :borrowed => "Another flight has {chosen}. {city} is at {right}."
     :invented => "{city} was never at {chosen}, and nobody is there. It's at {right}."
   }
+}
+
+pub fn evening(week: Week) -> Text {
+  size = week.today.group_size()
+  result = if week.today.was_kept_current() {
+    "You kept {size} flights current."
+  } else {
+    "{size} flights got away from you."
+  }
+
+  if week.is_last_day() { return result }
+  tomorrow = week.tomorrows_size()
+  "{result} Tomorrow's group has {tomorrow}{if tomorrow == size { " again" } else { "" }}."
 }

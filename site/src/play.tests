@@ -1,0 +1,45 @@
+import test_tabs { css }
+import ./player { Pick, start_week }
+
+with test_tabs
+
+test "someone who remembers all that's shown gets a whole week right" {
+  set_time_limit(120s)
+  var player = start_week(size: 5)
+  for (weekday, size) in [("Mon", 5), ("Tue", 6), ("Wed", 7), ("Thu", 8), ("Fri", 8)] {
+    expect player.tab.texts(css("[aria-current=step]")) == [weekday]
+    expect player.tab.count(css(".walker")) == size
+    player.play_day(List.filled(size, Pick.right))
+    expect player.tab.is_visible("{size} of {size} right")
+    player.leave_evening()
+  }
+}
+
+test "the evening sums up the day, and says how large tomorrow's group is" {
+  var player = start_week()
+  player.play_day([:right, :previous, :someone_elses, :made_up])
+  expect player.heading() == "Monday is over" and player.tab.is_visible("1 of 4 right")
+  expect player.marks_in(".sign") == ["Right", "Outdated gate", "Someone else's gate", "Invention"]
+  expect player.sentence() == "3 flights got away from you. Tomorrow's group has 2."
+  expect player.tab.count(css(".walker.away, .gate.lit")) == 0
+
+  player.tab.click("On to Tuesday")
+  player.play_day([:previous, :right, :right, :previous])
+  expect player.sentence() == "2 flights got away from you. Tomorrow's group has 2 again."
+
+  player.tab.click("On to Wednesday")
+  player.play_day([:right, :right, :previous, :right])
+  expect player.sentence() == "You kept 2 flights current. Tomorrow's group has 3."
+
+  player.tab.click("On to Thursday")
+  expect player.tab.texts(css(".calendar .lost")) == ["Mon", "Tue"]
+  expect player.tab.texts(css(".calendar .kept")) == ["Wed"]
+}
+
+test "pressing Enter twice in the evening doesn't skip tomorrow's board" {
+  var player = start_week()
+  player.play_day([:right, :right, :right, :right])
+  player.tab.press("enter")
+  player.tab.press("enter")
+  expect player.heading() == "Tuesday's departures"
+}
