@@ -7,23 +7,13 @@
 }
 
 .flap {
-  position: relative;
   width: 1.02em;
   height: 1.4em;
   border-radius: 0.1em;
-  background: linear-gradient(#2c303c 50%, #21242e 50%);
+  background: linear-gradient(#2c303c 48.5%, #0b0d14 0 51.5%, #21242e 0);
   box-shadow: inset 0 1px rgb(255 255 255 / 0.08), 0 0.06em 0.1em rgb(0 0 0 / 0.6);
   line-height: 1.42em;
   text-align: center;
-}
-
-/* The hinge. */
-.flap::after {
-  content: "";
-  position: absolute;
-  inset: 50% 0 auto;
-  height: max(1px, 0.025em);
-  background: rgb(0 0 0 / 0.45);
 }
 
 @media (prefers-reduced-motion: no-preference) {

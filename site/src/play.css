@@ -11,6 +11,8 @@ header { display: grid; grid-template-columns: 1fr auto 1fr; align-items: center
 h1 { margin: 0; font-size: 1.05rem; }
 h1 span { color: var(--yellow); }
 
+.tools { display: flex; justify-content: end; }
+
 .calendar { display: flex; gap: 0.25rem; margin: 0; padding: 0; list-style: none; }
 
 .calendar li {

@@ -1,4 +1,7 @@
 // The screen on which a day is played.
+import icons { Icon }
+import widgets/dialog
+import ./day { Day }
 import ./session
 import ./sign { Sign }
 import ./terminal { Terminal }
@@ -9,16 +12,22 @@ pub view Play() {
     <header>
       <h1>"Now Boarding " <span>"Somewhere Else"</span></h1>
       <Calendar/>
+      <div class="tools">
+        <button class="ghost icon" aria-label="Pause" title="Pause (P)" on.click={session.pause()}>
+          <Icon name={icons.pause}/>
+        </button>
+      </div>
     </header>
     <Sign/>
     <Terminal/>
+    if session.is_paused { <PauseDialog/> }
   </div>
 }
 
 view Calendar() {
   <ol class="calendar" aria-label="The week">
     for at, weekday in weekdays key at {
-      day = session.week.earlier_days.get(at)
+      day: read Day? = session.week.earlier_days.get(at)
       <li
         aria-current={if at == session.week.weekday() { some("step") } else { none }}
         class.kept={day is some(past) and past.was_kept_current()}
@@ -28,4 +37,19 @@ view Calendar() {
       </li>
     }
   </ol>
+}
+
+view PauseDialog() {
+  <dialog.Dialog aria-label="Paused" on.close={session.resume()}>
+    <div class="stack">
+      <h2>"Paused"</h2>
+      <p>
+        "You won't miss anything. If an announcement was showing, you'll see that same one again."
+      </p>
+      <div class="row">
+        <button class="primary" autofocus on.click={session.resume()}>"Resume"</button>
+        <button on.click={session.go_home()}>"End the week"</button>
+      </div>
+    </div>
+  </dialog.Dialog>
 }

@@ -1,11 +1,11 @@
 import test_tabs { css }
-import ./player { Pick, start_week }
+import ./player { Pick, new_player }
 
 with test_tabs
 
 test "someone who remembers all that's shown gets a whole week right" {
   set_time_limit(120s)
-  var player = start_week(size: 5)
+  var player = new_player(size: 5)
   for (weekday, size) in [("Mon", 5), ("Tue", 6), ("Wed", 7), ("Thu", 8), ("Fri", 8)] {
     expect player.tab.texts(css("[aria-current=step]")) == [weekday]
     expect player.tab.count(css(".walker")) == size
@@ -16,7 +16,7 @@ test "someone who remembers all that's shown gets a whole week right" {
 }
 
 test "the evening sums up the day, and says how large tomorrow's group is" {
-  var player = start_week()
+  var player = new_player()
   player.play_day([:right, :previous, :someone_elses, :made_up])
   expect player.heading() == "Monday is over" and player.tab.is_visible("1 of 4 right")
   expect player.marks_in(".sign") == ["Right", "Outdated gate", "Someone else's gate", "Invention"]
@@ -37,7 +37,7 @@ test "the evening sums up the day, and says how large tomorrow's group is" {
 }
 
 test "pressing Enter twice in the evening doesn't skip tomorrow's board" {
-  var player = start_week()
+  var player = new_player()
   player.play_day([:right, :right, :right, :right])
   player.tab.press("enter")
   player.tab.press("enter")

@@ -17,7 +17,7 @@ pub const every_gate: List<Text> = [
   "A1", "A2", "A3", "A4", "A5", "A6", "B1", "B2", "B3", "B4", "B5", "B6",
 ]
 
-pub fn start_week(size: Int = 3, pace: Str = "Sprint") -> Player {
+pub fn new_player(size: Int = 3, pace: Str = "Sprint") -> Player {
   tab = open_tab("/")
   tab.click("{size}")
   tab.click(pace)

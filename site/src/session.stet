@@ -29,6 +29,12 @@ pub var has_settled = false
 // Whether the day's last outcome has given way to its summary.
 pub var is_evening = false
 
+pub var is_paused = false
+
+// Whether this scene is showing again after a pause. Someone who took a repeated swap for a new one
+// would undo it.
+pub var is_repeat = false
+
 pub live scene = @week.today.scene()
 pub live answer: Answer? = if @scene is :outcome(given) and not @is_evening { given } else { none }
 pub live group = group_for(@week.seed, @week.weekday(), @week.today.group_size())
@@ -51,6 +57,7 @@ pub fn start_tomorrow() {
 fn begin_day() {
   @has_settled = false
   @is_evening = false
+  @is_paused = false
   @screen = :playing
 }
 
@@ -62,13 +69,32 @@ pub fn dismiss_opening() {
 
 pub fn direct_to(gate: Gate) { _ = @week.direct_to(gate) }
 
+pub fn pause() { @is_paused = true }
+
+pub fn resume() {
+  @is_paused = false
+  @is_repeat = true
+}
+
+// Only an announcement or an outcome goes by without the player, so the rest need no pause.
+task pause_when_away {
+  run while @screen == :playing
+
+  loop {
+    await Window.wait_for(["visibilitychange", "blur"])
+    if @scene is :announcement(_) or @answer is not none { pause() }
+  }
+}
+
 fn go_on() {
+  @is_repeat = false
   @has_settled = false
   if @week.today.is_over() { @is_evening = true } else { @week.step() }
 }
 
+// After a pause this starts over, so an interrupted announcement gets its whole time again.
 task play_scene {
-  run while @screen == :playing and not @is_evening
+  run while @screen == :playing and not @is_evening and not @is_paused
   restart on @scene, @week.today.at
 
   // A scene's time only starts once the browser is drawing it.
@@ -84,7 +110,7 @@ task play_scene {
     }
     :question(_) => return
     :outcome(given) => {
-      await sleep(walking_time)
+      if not @has_settled { await sleep(walking_time) }
       @has_settled = true
       await sleep(if given.verdict == :right { time_to_read_praise } else { time_to_read_mistake })
       go_on()

@@ -1,6 +1,9 @@
-/* The height is fixed, so that the gates below never move under the pointer. */
+/* The height is fixed, so that the gates below never move under the pointer. In a window that's too
+   short it sticks, so that no announcement is scrolled out of sight. */
 .sign {
-  position: relative;
+  position: sticky;
+  z-index: 5;
+  top: 0;
   display: grid;
   grid-template: auto minmax(0, 1fr) auto / minmax(0, 1fr);
   place-items: center;
@@ -44,6 +47,9 @@ footer { display: flex; align-items: center; justify-content: center; gap: 1rem;
 .departures li { display: flex; gap: 0.3em; }
 .departures:not(.crowded) { max-width: 25em; }
 
+.hint { font-size: 0.85rem; }
+.repeat { padding: 0.1em 0.6em; border-radius: 1em; background: white; color: var(--ink); white-space: nowrap; }
+
 .summary { display: grid; gap: 0.4rem; }
 .summary .row { justify-content: center; gap: 0.2rem 1rem; font-size: 1.4rem; }
 .summary strong { font-size: 1.5em; line-height: 1.1; }
@@ -67,4 +73,8 @@ footer button { padding-inline: 1.25rem; font-size: 1rem; font-weight: 700; }
   .departures { font-size: 1.15rem; gap: 0.15em 1em; }
   .departures:not(.crowded) { max-width: 12em; }
   .departures.crowded { font-size: min(3.8vw, 1.1rem); gap: 0.35em 0.7em; }
+}
+
+@media (pointer: coarse) {
+  .hint span { display: none; }
 }

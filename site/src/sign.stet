@@ -14,6 +14,7 @@ pub view Sign() {
   <section class="sign" aria-label="Announcements" aria-live="polite">
     match session.scene {
       :opening => <Departures/>
+      :announcement(_) if session.is_paused => <h2>"Paused"</h2>
       :announcement(announcement) => {
         <Change key={session.week.today.at} announcement={announcement}/>
       }
@@ -50,7 +51,10 @@ view Departures() {
 }
 
 view Change(announcement: Announcement) {
-  <h2>"Change {session.week.today.changes_shown()} · {wording.kind_of(announcement)}"</h2>
+  <h2>
+    "Change {session.week.today.changes_shown()} · {wording.kind_of(announcement)}"
+    if session.is_repeat { " " <span class="repeat">"Same one again"</span> }
+  </h2>
   <div class="headline"><Notice announcement={announcement} group={session.group}/></div>
   <p class="sentence">{wording.announced(announcement, session.group)}</p>
   <div class="time-left" style.animation-duration="{session.pace.time.ms()}ms"></div>
@@ -65,6 +69,7 @@ view Question(traveler: Traveler) {
     <Flaps text="??" color="#ffc933"/>
   </div>
   <p class="sentence">"{traveler.person.called} asks, “Which gate for {traveler.city}?”"</p>
+  <p class="hint">"Pick a gate below" <span>", or type its letter and number"</span></p>
 }
 
 view Outcome(answer: Answer, traveler: Traveler) {

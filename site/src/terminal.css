@@ -71,7 +71,7 @@
 
 .far .number { top: 77%; }
 .asking .gate { cursor: pointer; }
-.asking .number, .lit .number { background: var(--yellow); color: var(--ink); }
+.asking .gate:not(.passed-over) .number, .lit .number { background: var(--yellow); color: var(--ink); }
 .lit .number { scale: 1.1; }
 .chosen .number { background: white; color: var(--ink); }
 .gate:focus-visible .number { outline: 3px solid #2f7df6; outline-offset: 2px; }
@@ -135,7 +135,7 @@ ul { margin: 0; padding: 0; list-style: none; --step: min(13%, 84% / var(--count
 
 .walker.away.far { top: 26%; }
 .walker.asker { z-index: 4; }
-.asking .walker:not(.asker) > * { opacity: 0.45; }
+.asking .walker:not(.asker) > :global(*) { opacity: 0.45; }
 .tag { top: 100%; }
 
 .bubble {

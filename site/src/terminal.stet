@@ -4,6 +4,7 @@ import ./board { Flight, Gate, gate_count, gate_name, gates_per_side }
 import ./cast { Traveler }
 import ./day { Answer }
 import ./figure { Figure, Mood }
+import ./keys
 import ./scenery { Plane, Seating }
 import ./session
 
@@ -26,7 +27,7 @@ fn flight_shown_at(gate: Gate) -> Flight? {
   board = session.week.today.board()
   match session.scene {
     :opening => board.flight_at(gate)
-    :announcement(:move(flight, named)) if named == gate => flight
+    :announcement(:move(flight, named)) if named == gate and not session.is_paused => flight
     :outcome(answer) if session.has_settled and board.gate_of(answer.flight) == gate =>
       answer.flight
     else => none
@@ -45,6 +46,7 @@ view GateButton(gate: Gate) {
   <button
     class="gate plain"
     class.far={gate < gates_per_side}
+    class.passed-over={keys.typed_side is some(side) and side != gate / gates_per_side}
     class.lit={@traveler is not none}
     class.chosen={@answer is not none}
     aria-label="Gate {gate_name(gate)}"

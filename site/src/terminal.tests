@@ -1,5 +1,5 @@
 import test_tabs { css, wait }
-import ./player { Pick, Player, start_week }
+import ./player { Pick, Player, new_player }
 
 with test_tabs
 
@@ -11,7 +11,7 @@ fn tiles(player: Player) -> List<Text> {
 }
 
 test "the opening board and the map agree" {
-  var player = start_week(size: 5)
+  var player = new_player(size: 5)
   player.read_departures()
   expect lit_gates(player).sorted()
     == player.gates.map((city, gates) => "{city} {gates[0]}").sorted()
@@ -21,7 +21,7 @@ test "the opening board and the map agree" {
 }
 
 test "the tiles spell out each announcement, and the map shows only a gate that it names" {
-  var player = start_week(size: 8), kinds = Set<Text>()
+  var player = new_player(size: 8), kinds = Set<Text>()
   player.begin_day()
   for _ in 0..3 {
     while player.heading().starts_with("Change") {
@@ -48,7 +48,7 @@ test "the tiles spell out each announcement, and the map shows only a gate that 
 }
 
 test "a traveler walks where they're sent, and only then is the right gate shown" {
-  var player = start_week()
+  var player = new_player()
   player.begin_day()
   city = player.await_question()
   expect player.heading() == "Question 1 of 4"
@@ -70,7 +70,7 @@ test "a traveler walks where they're sent, and only then is the right gate shown
 }
 
 test "each kind of answer is named and explained" {
-  var player = start_week()
+  var player = new_player()
   player.begin_day()
   pick = each(Pick.right, Pick.previous, Pick.someone_elses, Pick.made_up)
   (city, chosen) = player.answer(pick)
@@ -88,7 +88,7 @@ test "each kind of answer is named and explained" {
 }
 
 test "a gate does nothing until someone asks, and a second choice doesn't count" {
-  var player = start_week()
+  var player = new_player()
   player.begin_day()
   player.tab.fire_event("Gate A1", "click")
   expect player.heading().starts_with("Change 1 ")

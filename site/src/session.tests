@@ -1,0 +1,105 @@
+import test_tabs { css, role, wait }
+import ./player { new_player }
+
+with test_tabs
+
+test "a pause hides the announcement, and then shows it again in full" {
+  var player = new_player()
+  player.begin_day()
+  (heading, sentence) = (player.heading(), player.sentence())
+  wait(1900ms)
+  player.tab.click("Pause")
+  wait(1m)
+  expect player.sentence() == "" and player.tab.count(css(".gate.lit")) == 0
+
+  player.tab.click("Resume")
+  wait(1900ms)
+  expect player.heading() == "{heading} Same one again" and player.sentence() == sentence
+  player.hear_change()
+  expect player.heading().starts_with("Change 2 ") and player.tab.count(css(".repeat")) == 0
+}
+
+test "no announcement goes by in a hidden tab" {
+  var player = new_player()
+  player.begin_day()
+  player.tab.hide()
+  wait(1m)
+  player.tab.show()
+  wait(1m)
+  player.tab.click("Resume")
+  expect player.heading().starts_with("Change 1 ")
+}
+
+test "hiding the tab while a traveler walks loses nothing" {
+  var player = new_player()
+  player.begin_day()
+  city = player.await_question()
+  player.tab.click("Gate {player.gate_of(city)}")
+  player.tab.hide()
+  wait(1m)
+  player.tab.show()
+  player.tab.click("Resume")
+  player.wait_for_next()
+  expect player.tab.count(css(".repeat")) == 0
+  _ = player.answer(:right)
+  expect player.heading() == "Question 2 of 4" and player.tab.is_visible("Right")
+}
+
+test "a question waits in a hidden tab without a pause" {
+  var player = new_player()
+  player.begin_day()
+  _ = player.await_question()
+  player.tab.hide()
+  wait(1m)
+  player.tab.show()
+  expect not player.tab.is_visible(role(:dialog)) and player.heading() == "Question 1 of 4"
+}
+
+test "a gate can be typed, but not while the game is paused" {
+  var player = new_player()
+  player.begin_day()
+  gate = player.gate_of(player.await_question())
+  letter = gate.first_bytes(1).lower_ascii()
+  keys: List<Text> = [each(letter, "shift+{letter}"), "{Char(gate[1])}"]
+
+  player.tab.press("p")
+  for key in keys { player.tab.press(key) }
+  expect player.tab.is_visible(role(:dialog))
+  player.tab.press("escape")
+  expect player.sentence().contains("Which gate")
+
+  for key in keys { player.tab.press(key) }
+  expect player.sentence().ends_with("trudges off to {gate}…")
+}
+
+test "a gate's number can be typed after some thought" {
+  var player = new_player()
+  player.begin_day()
+  _ = player.await_question()
+  player.tab.press("a")
+  player.tab.press("b")
+  expect player.tab.texts(css(".passed-over")) == ["A1", "A2", "A3", "A4", "A5", "A6"]
+  wait(5s)
+  player.tab.press("4")
+  expect player.sentence().ends_with("trudges off to B4…")
+
+  // The letter doesn't carry over to the next question.
+  player.wait_for_next()
+  player.tab.press("b")
+  _ = player.await_question()
+  player.tab.press("4")
+  expect player.sentence().contains("Which gate")
+}
+
+test "a week that's ended in the middle leaves nothing behind for the next" {
+  var player = new_player()
+  player.begin_day()
+  _ = player.answer(:previous)
+  player.tab.press("escape")
+  player.tab.click("End the week")
+  wait(1m)
+  player.tab.click("Start the week")
+  expect player.tab.is_disabled("Got them")
+  player.play_day([:right, :right, :right, :right])
+  expect player.tab.is_visible("4 of 4 right")
+}
