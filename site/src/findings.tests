@@ -1,0 +1,83 @@
+import random
+import ./board { Gate }
+import ./day { played }
+import ./script { Cue, script_of }
+import ./week { Week }
+
+// Flights 0 and 1 ask in turn. The right answers are 8, 9, 10 and 11, and the gates that were just
+// left are 0, 1, 8 and 9. Gate 2 is flight 2's all day, and in a group of up to 7, gate 7 is
+// unused.
+fn day_of(size: Size, choices: [Gate]) -> Day {
+  var cues = List<Cue>()
+  for turn in 0..4 {
+    cues.push(:announce(:move(turn % 2, 8 + turn)))
+    cues.push(:ask(turn % 2))
+  }
+
+  played(script_of(List.filled_by(size, flight => Gate(flight)), cues), choices)
+}
+
+fn good_day(size: Size) -> Day { day_of(size, [8, 9, 10, 7]) }
+
+fn bad_day(size: Size) -> Day { day_of(size, [8, 9, 7, 7]) }
+
+test "the answers are counted by kind, over all the days" {
+  days = [day_of(3, [0, 1, 2, 11]), day_of(4, [8, 2, 0, 7])]
+  expect Verdict.all.map(verdict => count(days, verdict)) == [2, 3, 2, 1]
+  expect answer_count(days) == 8 and mistake_count(days) == 6
+}
+
+test "the capacity is the largest group that was kept current, whenever that was" {
+  expect capacity([good_day(3), good_day(5), bad_day(6), bad_day(5), good_day(4)]) == 5
+  expect capacity([bad_day(3), bad_day(4)]) is none
+  expect capacity([]) is none
+}
+
+test "luck is worked out from the gates at each wrong answer" {
+  // At the first question, the 11 wrong gates are 1 old, 2 taken and 8 unused. At the last, they're
+  // 2 old, 2 taken and 7 unused.
+  days = [day_of(3, [7, 9, 10, 2])]
+  expect mistakes.map(kind => (count_by_luck(days, kind) * 11.0).to_fixed(3))
+    == ["3.000", "4.000", "15.000"]
+}
+
+test "a few mistakes aren't called a habit" {
+  expect diagnose([day_of(3, [8, 9, 10, 11])]) == :flawless
+  expect diagnose([day_of(3, [0, 1, 10, 11])]) == :too_few_to_tell
+}
+
+test "a kind of mistake is a habit only if luck wouldn't explain it" {
+  expect diagnose([day_of(3, [0, 1, 8, 11])]) == :tripped_by(:outdated)
+  expect diagnose([day_of(3, [2, 2, 2, 11])]) == :tripped_by(:borrowed)
+  expect diagnose([day_of(3, [0, 2, 7, 11])]) == :no_pattern
+
+  // Most wrong gates are inventions in a group of 3, but few are in a group of 7.
+  expect diagnose([day_of(3, [7, 7, 7, 7])]) == :no_pattern
+  expect diagnose([day_of(7, [7, 7, 7, 7])]) == :tripped_by(:invented)
+}
+
+test "old answers can stand out without being the commonest mistake" {
+  // 3 of 7 is 2.09 more than luck, and two standard deviations are 1.76.
+  days = [day_of(3, [0, 1, 7, 11]), day_of(3, [7, 7, 8, 7])]
+  expect count(days, :outdated) == 3 and count(days, :invented) == 4
+  expect diagnose(days) == :tripped_by(:outdated)
+
+  // 3 of 8 just falls short, at 1.91 and 1.92.
+  expect diagnose([day_of(3, [0, 1, 7, 7]), day_of(3, [7, 7, 8, 7])]) == :no_pattern
+}
+
+test "someone who guesses blindly is seldom told that old answers trip them" {
+  var rng = random.new(1), accused = 0
+  for seed in 0..200 {
+    var week = Week(3, seed)
+    while week.finished_days().size < 5 {
+      _ = week.direct_to(rng.below(gate_count))
+      week.step()
+      week.begin_tomorrow()
+    }
+
+    if diagnose(week.finished_days()) == :tripped_by(:outdated) { accused += 1 }
+  }
+
+  expect accused <= 12
+}
