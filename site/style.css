@@ -33,3 +33,17 @@ main {
 .verdict-outdated { --verdict: #ffb03a; }
 .verdict-borrowed { --verdict: #6db6ff; }
 .verdict-invented { --verdict: #ff7fae; }
+
+/* A section of the report. */
+.panel {
+  display: grid;
+  grid-template-columns: minmax(0, 1fr);
+  gap: 0.75rem;
+  padding: 1.1rem clamp(0.75rem, 2.5vw, 1.5rem) 1.25rem;
+  border: 1px solid var(--line);
+  border-radius: 1rem;
+  background: var(--panel);
+}
+
+.panel h2 { margin: 0; color: var(--yellow); font-size: 1.15rem; }
+.note { margin: 0; color: var(--soft); font-size: 0.875rem; }

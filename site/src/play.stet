@@ -46,9 +46,12 @@ view PauseDialog() {
       <p>
         "You won't miss anything. If an announcement was showing, you'll see that same one again."
       </p>
+      if not session.week.finished_days().is_empty() {
+        <p>"If you end the week now, your report will cover the days that you've finished."</p>
+      }
       <div class="row">
         <button class="primary" autofocus on.click={session.resume()}>"Resume"</button>
-        <button on.click={session.go_home()}>"End the week"</button>
+        <button on.click={session.end_week()}>"End the week"</button>
       </div>
     </div>
   </dialog.Dialog>

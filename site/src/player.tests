@@ -129,3 +129,8 @@ pub fn Player.marks_in(self, selector: Str) -> List<Text> {
     at => @tab.name_of(css("{selector} .marks .mark:nth-child({at + 1})")),
   )
 }
+
+pub fn Player.end_week(self) {
+  @tab.click("Pause")
+  @tab.click("End the week")
+}

@@ -12,7 +12,7 @@ pub const walking_time = 1200ms
 const time_to_read_praise = 1300ms
 const time_to_read_mistake = 3500ms
 
-pub type Screen = welcome | playing
+pub type Screen = welcome | playing | report
 
 pub var screen = Screen.welcome
 
@@ -59,6 +59,12 @@ fn begin_day() {
   @is_evening = false
   @is_paused = false
   @screen = :playing
+}
+
+// A day that's cut short isn't reported, since it doesn't show whether its group was kept current.
+pub fn end_week() {
+  if @screen != :playing { return }
+  @screen = if @week.finished_days().is_empty() { :welcome } else { :report }
 }
 
 pub fn go_home() { @screen = :welcome }

@@ -1,7 +1,9 @@
 // The sentences that tell the player what has happened.
 import ./board { Announcement, Board, gate_name }
 import ./cast { Traveler }
-import ./day { Answer }
+import ./day { Answer, Day }
+import ./findings { Diagnosis }
+import ./verdict { Verdict }
 import ./week { Week }
 
 pub table kind_of(announcement: Announcement) -> Str {
@@ -43,4 +45,52 @@ pub fn evening(week: Week) -> Text {
   if week.is_last_day() { return result }
   tomorrow = week.tomorrows_size()
   "{result} Tomorrow's group has {tomorrow}{if tomorrow == size { " again" } else { "" }}."
+}
+
+pub fn capacity(days: [Day]) -> Text {
+  size = findings.capacity(days) else return "No group stayed current this time"
+  is_limit_found = days.any(day => day.group_size() >= size and not day.was_kept_current())
+  "You can keep {if is_limit_found { "" } else { "at least " }}{size} flights current"
+}
+
+pub fn capacity_detail(days: [Day]) -> Text {
+  if findings.capacity(days) is none {
+    "Every day had two or more wrong answers. Try a slower pace or a smaller group, and picture each "
+      + "traveler standing at their gate."
+  } else {
+    "That's the largest group that you got through a day with at most one wrong answer."
+  }
+}
+
+pub table meaning(verdict: Verdict) -> Str {
+  :right    => "The flight's current gate."
+  :outdated => "Where the flight used to be."
+  :borrowed => "Where another flight was just then."
+  :invented => "Empty, and never this flight's."
+}
+
+pub table diagnosis(found: Diagnosis) -> Str {
+  :flawless              => "Nothing tripped you."
+  :too_few_to_tell       => "Too few slips to tell."
+  :tripped_by(:outdated) => "Yes, they do."
+  :tripped_by(:borrowed) => "No, it's mix-ups that do."
+  :tripped_by(_)         => "No, you lose the gate altogether."
+  :no_pattern            => "No clear sign of it."
+}
+
+pub fn diagnosis_detail(found: Diagnosis, days: [Day]) -> Text {
+  wrong = findings.mistake_count(days)
+  match found {
+    :flawless => "Every traveler got to the right gate. Try a larger group or a quicker pace."
+    :too_few_to_tell => {
+      "You gave only {wrong.with_noun("wrong answer", "wrong answers")}, and it takes at least "
+        + "{findings.fewest_telling_mistakes} to show a habit."
+    }
+    :tripped_by(kind) => {
+      "{kind.plural} were {findings.count(days, kind)} of your {wrong} wrong answers, where blind "
+        + "guessing would give about {findings.count_by_luck(days, kind).to_fixed(1)}."
+    }
+    :no_pattern =>
+      "No kind stands out among your {wrong} wrong answers by more than luck could explain."
+  }
 }

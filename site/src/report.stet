@@ -1,0 +1,127 @@
+// The closing report.
+import icons { Icon }
+import ./cast { group_for }
+import ./day { Day }
+import ./figure { Figure, Portrait }
+import ./findings
+import ./marks { Mark, Marks }
+import ./session
+import ./verdict { Verdict, mistakes }
+import ./week { weekdays }
+import ./wording
+
+pub view Report() {
+  live days = session.week.finished_days()
+
+  <div class="report">
+    <BoardingPass days={@days}/>
+    <Mistakes days={@days}/>
+    <DayByDay days={@days}/>
+  </div>
+}
+
+view BoardingPass(days: List<Day>) {
+  live capacity = findings.capacity(days)
+
+  <section class="pass">
+    <div class="result">
+      <p class="eyebrow">"Your report"</p>
+      <h1 id="report" tabindex="-1" autofocus>{wording.capacity(days)}</h1>
+      <p>{wording.capacity_detail(days)}</p>
+      <div class="party">
+        for traveler in group_for(session.week.seed, 0, @capacity else 1) key traveler.city {
+          <Figure person={traveler.person} mood={if @capacity is none { :glum } else { :happy }}/>
+        }
+      </div>
+    </div>
+    <div class="stub">
+      <dl>
+        <div>
+          <dt>"Right"</dt>
+          <dd>"{findings.count(days, :right)} of {findings.answer_count(days)}"</dd>
+        </div>
+        <div><dt>"Days"</dt><dd>"{days.size}"</dd></div>
+        <div><dt>"Pace"</dt><dd>{session.pace.label}</dd></div>
+      </dl>
+      <button class="primary" on.click={session.go_home()}>
+        <Icon name={icons.plane_takeoff}/>"Play another week"
+      </button>
+    </div>
+  </section>
+}
+
+view Mistakes(days: List<Day>) {
+  live diagnosis = findings.diagnose(days)
+
+  <section class="panel">
+    <h2>"Do old answers trip you?"</h2>
+    <p class="diagnosis">
+      <strong>{wording.diagnosis(@diagnosis)}</strong>
+      " {wording.diagnosis_detail(@diagnosis, days)}"
+    </p>
+    <ul class="kinds">
+      for kind in mistakes key kind.name {
+        <Kind kind={kind} days={days} is_culprit={@diagnosis == :tripped_by(kind)}/>
+      }
+    </ul>
+    if @diagnosis != :flawless {
+      <p class="note">
+        "Luck is how your wrong answers would divide up if each were a blind guess."
+      </p>
+    }
+  </section>
+}
+
+view Kind(kind: Verdict, days: List<Day>, is_culprit: Bool) {
+  live count = findings.count(days, kind)
+  live by_luck = findings.count_by_luck(days, kind)
+  live total = findings.mistake_count(days)
+
+  <li class="verdict-{kind.name}" class.culprit={is_culprit}>
+    <h3><Mark verdict={kind}/>{kind.plural}<span class="count">"{@count}"</span></h3>
+    <p class="note">{wording.meaning(kind)}</p>
+    if @total > 0 {
+      <Bar label="You" amount="{@count}" share={F64(@count) / F64(@total)} is_luck={false}/>
+      <Bar
+        label="Luck"
+        amount={@by_luck.to_fixed(1)}
+        share={@by_luck / F64(@total)}
+        is_luck={true}
+      />
+    }
+  </li>
+}
+
+view Bar(label: Str, amount: Str, share: F64, is_luck: Bool) {
+  <div class="bar" class.luck={is_luck}>
+    <span>{label}</span>
+    <span class="track"><span style.width="{(share * 100.0).round()}%"></span></span>
+    <span>{amount}</span>
+  </div>
+}
+
+view DayByDay(days: List<Day>) {
+  <section class="panel">
+    <h2>"Day by day"</h2>
+    <ol class="days">
+      for weekday, day in days key weekday {
+        <li class.kept={day.was_kept_current()}>
+          <h3>{weekdays[weekday]}</h3>
+          <span class="faces">
+            for traveler in group_for(session.week.seed, weekday, day.group_size())
+                key traveler.city {
+              <Portrait
+                person={traveler.person}
+                mood={if day.was_kept_current() { :happy } else { :glum }}
+              />
+            }
+          </span>
+          <p>
+            "{day.group_size()} flights, {if day.was_kept_current() { "kept" } else { "lost" }}"
+          </p>
+          <Marks day={day}/>
+        </li>
+      }
+    </ol>
+  </section>
+}

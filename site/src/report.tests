@@ -1,0 +1,95 @@
+import test_tabs { css }
+import ./player { Pick, Player, new_player }
+
+with test_tabs
+
+// Groups of 3, 4, 5, 4 and 3, with 5 outdated gates, 2 of other people's and 1 invention.
+const mixed_week: List<List<Pick>> = [
+  [:right, :right, :right, :right],
+  [:right, :previous, :right, :right],
+  [:previous, :right, :someone_elses, :previous, :right],
+  [:made_up, :previous, :right, :someone_elses],
+  [:right, :right, :right, :previous],
+]
+
+pub fn play_mixed_week() -> Player {
+  var player = new_player()
+  for picks in mixed_week {
+    player.play_day(picks)
+    player.leave_evening()
+  }
+
+  player
+}
+
+fn report_on_one_day(picks: [Pick], size: Int = 3) -> Player {
+  var player = new_player(size: size)
+  player.play_day(picks)
+  player.end_week()
+  player
+}
+
+test "the report adds up the week" {
+  player = play_mixed_week()
+  tab = player.tab
+  expect tab.texts(css("h1")) == ["You can keep 4 flights current"]
+  expect tab.count(css(".party .figure")) == 4
+  expect tab.texts(css(".stub dd")) == ["13 of 21", "5", "Sprint"]
+  expect tab.texts(css(".kinds h3"))
+    == ["Outdated gates 5", "Other people's gates 2", "Inventions 1"]
+  expect tab.texts(css(".culprit h3")) == ["Outdated gates 5"]
+  expect tab.has_text(
+    css(".diagnosis"),
+    "Yes, they do. Outdated gates were 5 of your 8 wrong answers",
+  )
+  expect tab.texts(css(".days p")) == [
+    "3 flights, kept", "4 flights, kept", "5 flights, lost", "4 flights, lost", "3 flights, kept",
+  ]
+  expect player.marks_in(".days li:nth-child(4)")
+    == ["Invention", "Outdated gate", "Right", "Someone else's gate"]
+
+  // The wrong answers had 3, 4, 4, 4, 3, 3, 3 and 2 other flights among their 11 wrong gates.
+  expect tab.texts(css(".verdict-borrowed .bar")) == ["You 2", "Luck 2.4"]
+  widths = ["not(.luck)", "is(.luck)"].map(which => {
+    tab.attribute(css(".verdict-borrowed .bar:{which} .track span"), "style") else ""
+  })
+
+  expect widths[0].contains("25%") and widths[1].contains("30%")
+}
+
+test "a flawless report doesn't claim to have found the player's limit" {
+  tab = report_on_one_day([:right, :right, :right, :right]).tab
+  expect tab.texts(css("h1")) == ["You can keep at least 3 flights current"]
+  expect tab.has_text(css(".diagnosis"), "Nothing tripped you.")
+  expect tab.texts(css(".count")) == ["0", "0", "0"] and tab.count(css(".bar")) == 0
+}
+
+test "one slip is too few to tell" {
+  tab = report_on_one_day([:right, :previous, :right, :right]).tab
+  expect tab.has_text(css(".diagnosis"), "Too few slips to tell. You gave only 1 wrong answer,")
+  expect tab.count(css(".culprit")) == 0
+}
+
+test "a player who mixes up the flights is told so" {
+  tab = report_on_one_day(List.filled(4, Pick.someone_elses)).tab
+  expect tab.texts(css("h1")) == ["No group stayed current this time"]
+  expect tab.texts(css(".diagnosis")) == [
+    "No, it's mix-ups that do. Other people's gates were 4 of your 4 wrong answers, where blind "
+      + "guessing would give about 0.7.",
+  ]
+}
+
+test "a day that's cut short is left out, and another week starts afresh" {
+  var player = new_player()
+  player.play_day([:right, :right, :right, :previous])
+  player.leave_evening()
+  player.begin_day()
+  _ = player.answer(:made_up)
+  player.end_week()
+  expect player.tab.texts(css(".stub dd")) == ["3 of 4", "1", "Sprint"]
+
+  player.tab.click("Play another week")
+  player.tab.click("Start the week")
+  expect player.heading() == "Monday's departures"
+  expect player.tab.count(css(".calendar .kept")) == 0
+}
