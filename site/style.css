@@ -16,13 +16,21 @@
   --font-heading: var(--font-sans);
 }
 
+/* The look and the ready-made parts take their grays from these. */
+:root, .dark {
+  color-scheme: dark;
+  --background: #121a2f;
+  --card: #1b2542;
+  --popover: #1b2542;
+  --muted: #121a2f;
+  --accent: #2a365c;
+  --border: #33406a;
+  --muted-foreground: #b4bfdc;
+}
+
 html, body { background: var(--night); }
 
 main {
-  --background: var(--night);
-  --card: var(--panel);
-  --border: var(--line);
-  --muted-foreground: var(--soft);
   display: grid;
   grid-template-columns: minmax(0, 1fr);
   min-height: 100dvh;

@@ -33,8 +33,8 @@ dl { display: flex; flex-wrap: wrap; justify-content: space-between; gap: 0.5rem
 dd { font-size: 1.25rem; font-weight: 700; }
 .stub button { min-height: 2.6rem; font-weight: 700; }
 
-.diagnosis { max-width: 52rem; color: var(--soft); font-size: 1.05rem; }
-.diagnosis strong { color: white; font-size: 1.5rem; }
+.diagnosis { color: var(--soft); font-size: 1.05rem; }
+.diagnosis strong { display: block; color: white; font-size: 1.5rem; }
 
 .kinds { display: grid; grid-template-columns: repeat(auto-fit, minmax(15rem, 1fr)); gap: 0.75rem; }
 

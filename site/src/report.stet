@@ -5,6 +5,7 @@ import ./day { Day }
 import ./figure { Figure, Portrait }
 import ./findings
 import ./marks { Mark, Marks }
+import ./replay { Replay }
 import ./session
 import ./verdict { Verdict, mistakes }
 import ./week { weekdays }
@@ -17,6 +18,7 @@ pub view Report() {
     <BoardingPass days={@days}/>
     <Mistakes days={@days}/>
     <DayByDay days={@days}/>
+    <Replay days={@days} seed={session.week.seed}/>
   </div>
 }
 

@@ -38,10 +38,8 @@ test "the report adds up the week" {
   expect tab.texts(css(".kinds h3"))
     == ["Outdated gates 5", "Other people's gates 2", "Inventions 1"]
   expect tab.texts(css(".culprit h3")) == ["Outdated gates 5"]
-  expect tab.has_text(
-    css(".diagnosis"),
-    "Yes, they do. Outdated gates were 5 of your 8 wrong answers",
-  )
+  expect tab.texts(css(".diagnosis"))[0]
+    .starts_with("Yes, they do. Outdated gates were 5 of your 8 wrong answers")
   expect tab.texts(css(".days p")) == [
     "3 flights, kept", "4 flights, kept", "5 flights, lost", "4 flights, lost", "3 flights, kept",
   ]
@@ -60,13 +58,14 @@ test "the report adds up the week" {
 test "a flawless report doesn't claim to have found the player's limit" {
   tab = report_on_one_day([:right, :right, :right, :right]).tab
   expect tab.texts(css("h1")) == ["You can keep at least 3 flights current"]
-  expect tab.has_text(css(".diagnosis"), "Nothing tripped you.")
+  expect tab.texts(css(".diagnosis"))[0].starts_with("Nothing tripped you.")
   expect tab.texts(css(".count")) == ["0", "0", "0"] and tab.count(css(".bar")) == 0
 }
 
 test "one slip is too few to tell" {
   tab = report_on_one_day([:right, :previous, :right, :right]).tab
-  expect tab.has_text(css(".diagnosis"), "Too few slips to tell. You gave only 1 wrong answer,")
+  expect tab.texts(css(".diagnosis"))[0]
+    .starts_with("Too few slips to tell. You gave only 1 wrong answer,")
   expect tab.count(css(".culprit")) == 0
 }
 

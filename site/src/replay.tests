@@ -1,0 +1,77 @@
+import test_tabs { BrowserTab, css, role }
+import ./player { Pick, new_player }
+import ./report { play_mixed_week }
+
+with test_tabs
+
+const one_of_each: List<(Pick, Text)> = [
+  (:previous, "Outdated gate"),
+  (:right, "Right"),
+  (:someone_elses, "Someone else's gate"),
+  (:made_up, "Invention"),
+]
+
+// The gate whose row of the chart is at this height.
+fn gate_at(tab: BrowserTab, y: Str) -> Text {
+  tab.texts(css(".gate-row[transform='translate(0 {y})']")).join("")
+}
+
+// The rows that a line visits. Each ends a stretch of its path, just before an H.
+fn gates_along(tab: BrowserTab, path: Str) -> List<Text> {
+  words = path.words().list()
+  var gates = List<Text>()
+  for at, word in words {
+    if word.starts_with("H") { gates.push(gate_at(tab, words[at - 1])) }
+  }
+
+  gates
+}
+
+test "the chart and the table retrace the day as the player heard it" {
+  var player = new_player(size: 4), rows = List<Text>(), right_gates = List<Text>()
+  player.begin_day()
+  for (pick, label) in one_of_each {
+    (city, chosen) = player.answer(pick)
+    owner =
+      player.gates.keys().first_where(other => other != city and player.gate_of(other) == chosen)
+    said = if owner is some(other) { "{chosen} ({other}'s)" } else { chosen }
+    rows.push("Q{rows.size + 1} {city} {player.gates[city].join(" → ")} {said} {label}")
+    right_gates.push(player.gate_of(city))
+    player.wait_for_next()
+  }
+
+  player.end_week()
+  tab = player.tab
+  expect tab.texts(css("tbody tr")) == rows
+
+  // The gates' twelve rows come first in the chart, then the four flights and then the questions.
+  for at, city in player.gates.keys() {
+    route = ".routes > :nth-child({13 + at})"
+    expect tab.texts(css("{route} text")) == [city, city]
+    expect gates_along(tab, tab.attribute(css("{route} path"), "d") else "") == player.gates[city]
+  }
+
+  for at, (_, chosen) in player.answers {
+    question = ".routes > :nth-child({17 + at})"
+    expect gate_at(tab, tab.attribute(css("{question} .choice"), "cy") else "") == chosen
+    expect gate_at(tab, tab.attribute(css("{question} .truth"), "cy") else "") == right_gates[at]
+  }
+}
+
+test "the replay opens at the worst day, and can follow one flight" {
+  tab = play_mixed_week().tab
+  expect tab.texts(css("[role=tab][aria-selected=true]")) == ["Wed"]
+  expect tab.count(css(".route")) == 5 and tab.count(css("tbody tr")) == 5
+
+  city = tab.texts(css(".follow button"))[4]
+  tab.click(role(:button, city))
+  expect tab.texts(css(".route:not(.faded) text")) == [city, city]
+  expect tab.count(css(".question:not(.faded)")) == tab.count(css("tbody td", text: city))
+  tab.click(role(:button, city))
+  expect tab.count(css(".faded")) == 0
+
+  // Monday has no fifth flight to go on following.
+  tab.click(role(:button, city))
+  tab.click("Mon")
+  expect tab.count(css(".route")) == 3 and tab.count(css(".faded")) == 0
+}
