@@ -31,6 +31,7 @@ test "each announcement shows for as long as the pace says" {
   tab.click(pace)
   expect tab.is_visible("Pace: {label} for each change")
   tab.click("Start the week")
+  tab.click("Sound")
   wait(2s)
   tab.click("Got them")
   wait(time - 100ms)

@@ -3,7 +3,9 @@ import icons { Icon }
 import widgets/dialog
 import ./day { Day }
 import ./session
+import ./settings
 import ./sign { Sign }
+import ./sound
 import ./terminal { Terminal }
 import ./week { weekdays }
 
@@ -13,6 +15,15 @@ pub view Play() {
       <h1>"Now Boarding " <span>"Somewhere Else"</span></h1>
       <Calendar/>
       <div class="tools">
+        <button
+          class="ghost icon"
+          aria-label="Sound"
+          title="Sound"
+          aria-pressed={settings.has_sound}
+          on.click={sound.toggle()}
+        >
+          <Icon name={if settings.has_sound { icons.volume_2 } else { icons.volume_x }}/>
+        </button>
         <button class="ghost icon" aria-label="Pause" title="Pause (P)" on.click={session.pause()}>
           <Icon name={icons.pause}/>
         </button>

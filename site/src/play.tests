@@ -43,3 +43,18 @@ test "pressing Enter twice in the evening doesn't skip tomorrow's board" {
   player.tab.press("enter")
   expect player.heading() == "Tuesday's departures"
 }
+
+test "the sound stays off once it's turned off" {
+  tab = new_player().tab
+  tab.reload()
+  tab.click("Start the week")
+  expect tab.attribute("Sound", "aria-pressed") == "false"
+}
+
+test "a day can be played with every chime on" {
+  set_time_limit(120s)
+  var player = new_player()
+  player.tab.click("Sound")
+  expect player.tab.attribute("Sound", "aria-pressed") == "true"
+  player.play_day([:right, :previous, :right, :right])
+}

@@ -17,11 +17,13 @@ pub const every_gate: List<Text> = [
   "A1", "A2", "A3", "A4", "A5", "A6", "B1", "B2", "B3", "B4", "B5", "B6",
 ]
 
+// It turns the sound off, since a test with sound has to run in Chromium, which is much slower.
 pub fn new_player(size: Int = 3, pace: Str = "Sprint") -> Player {
   tab = open_tab("/")
   tab.click("{size}")
   tab.click(pace)
   tab.click("Start the week")
+  if tab.attribute("Sound", "aria-pressed") == "true" { tab.click("Sound") }
   Player { tab }
 }
 

@@ -3,6 +3,7 @@ import ./board { Gate }
 import ./cast { group_for }
 import ./day { Answer }
 import ./settings { Pace }
+import ./sound
 import ./week { Week }
 
 // A double click on the button before mustn't dismiss the opening board unread.
@@ -70,7 +71,9 @@ pub fn end_week() {
 pub fn go_home() { @screen = :welcome }
 
 pub fn dismiss_opening() {
-  if @scene == :opening and @has_settled { go_on() }
+  if @scene != :opening or not @has_settled { return }
+  sound.wake()
+  go_on()
 }
 
 pub fn direct_to(gate: Gate) { _ = @week.direct_to(gate) }
@@ -111,13 +114,18 @@ task play_scene {
       @has_settled = true
     }
     :announcement(_) => {
+      sound.ring(:announcement)
       await sleep(@pace.time)
       go_on()
     }
-    :question(_) => return
+    :question(_) => sound.ring(:question)
     :outcome(given) => {
-      if not @has_settled { await sleep(walking_time) }
-      @has_settled = true
+      if not @has_settled {
+        await sleep(walking_time)
+        @has_settled = true
+        sound.ring(if given.verdict == :right { :right } else { :wrong })
+      }
+
       await sleep(if given.verdict == :right { time_to_read_praise } else { time_to_read_mistake })
       go_on()
     }
