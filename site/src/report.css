@@ -14,9 +14,9 @@ h3 { font-size: 1rem; }
 
 .pass { display: grid; grid-template-columns: 1fr 17rem; color: var(--ink); }
 .result, .stub { display: grid; gap: 0.5rem; padding: 1.25rem 1.5rem; border-radius: 1rem; background: #fbf5e6; }
-.result { border-left: 0.9rem solid var(--yellow); }
+.result { position: relative; border-left: 0.9rem solid var(--yellow); }
 .result p { font-size: 1rem; }
-.stub { align-content: space-between; border-left: 2px dashed #b9ad90; }
+.stub { grid-template-rows: 1fr; border-left: 2px dashed #b9ad90; }
 
 h1 { color: inherit; font-size: clamp(1.6rem, 4vw, 2.4rem); font-weight: 800; line-height: 1.1; outline: none; }
 
@@ -27,6 +27,22 @@ h1 { color: inherit; font-size: clamp(1.6rem, 4vw, 2.4rem); font-weight: 800; li
   letter-spacing: 0.14em;
   text-transform: uppercase;
 }
+
+.result .stamp {
+  position: absolute;
+  right: 1.25rem;
+  top: 0.9rem;
+  padding: 0.1rem 0.6rem;
+  border: 2px solid;
+  border-radius: 0.4rem;
+  color: #6b6350;
+  font-size: 0.75rem;
+  font-weight: 800;
+  text-transform: uppercase;
+  rotate: 3deg;
+}
+
+.result .beaten { color: #c22436; }
 
 .party { display: grid; grid-auto-columns: minmax(0, 4.25rem); grid-auto-flow: column; }
 dl { display: flex; flex-wrap: wrap; justify-content: space-between; gap: 0.5rem; }
@@ -69,7 +85,7 @@ dd { font-size: 1.25rem; font-weight: 700; }
 @media (max-width: 48rem) {
   .pass { grid-template-columns: minmax(0, 1fr); }
   .result, .stub { padding: 1rem; }
-  .result { border-left: 0; border-top: 0.6rem solid var(--yellow); }
+  .result { position: relative; border-left: 0; border-top: 0.6rem solid var(--yellow); }
   .stub { border-left: 0; border-top: 2px dashed #b9ad90; }
   .days li { grid-template-columns: 1fr auto; padding: 0.6rem; }
   .days p { grid-area: 1 / 2; }

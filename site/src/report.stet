@@ -7,6 +7,7 @@ import ./findings
 import ./marks { Mark, Marks }
 import ./replay { Replay }
 import ./session
+import ./share { ShareButton }
 import ./verdict { Verdict, mistakes }
 import ./week { weekdays }
 import ./wording
@@ -30,6 +31,11 @@ view BoardingPass(days: List<Day>) {
       <p class="eyebrow">"Your report"</p>
       <h1 id="report" tabindex="-1" autofocus>{wording.capacity(days)}</h1>
       <p>{wording.capacity_detail(days)}</p>
+      if @capacity is some(size) and session.record_to_beat is some(record) {
+        <p class="stamp" class.beaten={size > record}>
+          if size > record { "New record, up from {record}" } else { "Your record is {record}" }
+        </p>
+      }
       <div class="party">
         for traveler in group_for(session.week.seed, 0, @capacity else 1) key traveler.city {
           <Figure person={traveler.person} mood={if @capacity is none { :glum } else { :happy }}/>
@@ -45,6 +51,7 @@ view BoardingPass(days: List<Day>) {
         <div><dt>"Days"</dt><dd>"{days.size}"</dd></div>
         <div><dt>"Pace"</dt><dd>{session.pace.label}</dd></div>
       </dl>
+      <ShareButton days={days} pace={session.pace}/>
       <button class="primary" on.click={session.go_home()}>
         <Icon name={icons.plane_takeoff}/>"Play another week"
       </button>

@@ -1,4 +1,4 @@
-import test_tabs { css }
+import test_tabs { css, wait }
 import ./player { Pick, Player, new_player }
 
 with test_tabs
@@ -91,4 +91,24 @@ test "a day that's cut short is left out, and another week starts afresh" {
   player.tab.click("Start the week")
   expect player.heading() == "Monday's departures"
   expect player.tab.count(css(".calendar .kept")) == 0
+}
+
+test "the result can be copied for a friend" {
+  tab = play_mixed_week().tab
+  tab.click("Copy my result")
+  expect tab.is_visible("Copied")
+  expect tab.copied() == """
+    Now Boarding Somewhere Else
+    I kept 4 flights current (Sprint).
+    Mon 3✈ 🟩🟩🟩🟩
+    Tue 4✈ 🟩🟧🟩🟩
+    Wed 5✈ 🟧🟩🟦🟧🟩
+    Thu 4✈ 🟥🟧🟩🟦
+    Fri 3✈ 🟩🟩🟩🟧
+    🟧 Outdated gates: 5
+    🟦 Other people's gates: 2
+    🟥 Inventions: 1
+    """
+  wait(3s)
+  expect tab.is_visible("Copy my result")
 }

@@ -2,6 +2,7 @@
 import ./board { Gate }
 import ./cast { group_for }
 import ./day { Answer }
+import ./records
 import ./settings { Pace }
 import ./sound
 import ./week { Week }
@@ -23,6 +24,9 @@ pub var week = Week(3, 0)
 
 // A week keeps its own pace, even if the setting is changed in another tab.
 pub var pace = Pace.brisk
+
+// The record at this pace when the week began.
+pub var record_to_beat: Size? = none
 
 // Whether the opening board has been up for long enough, or the traveler has reached their gate.
 pub var has_settled = false
@@ -46,6 +50,7 @@ pub fn start_week() {
   @week = Week(settings.first_size, @next_seed)
   @next_seed = new_seed()
   @pace = settings.pace
+  @record_to_beat = records.best_at(@pace)
   begin_day()
 }
 
@@ -76,7 +81,10 @@ pub fn dismiss_opening() {
   go_on()
 }
 
-pub fn direct_to(gate: Gate) { _ = @week.direct_to(gate) }
+pub fn direct_to(gate: Gate) {
+  if @week.direct_to(gate) is none { return }
+  if @week.today.was_kept_current() { records.note_kept(@pace, @week.today.group_size()) }
+}
 
 pub fn pause() { @is_paused = true }
 

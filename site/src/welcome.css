@@ -35,6 +35,15 @@ h1 { display: grid; gap: 0.14em; margin: 0; font-size: clamp(1.1rem, 5.7vw, 2.9r
 
 .lineup li { flex: 0 1 5.5rem; min-width: 0; }
 
+.record {
+  margin: 0;
+  padding: 0.25rem;
+  background: #2a365c;
+  color: var(--yellow);
+  font-weight: 700;
+  text-align: center;
+}
+
 .check-in { overflow: hidden; border: 1px solid var(--line); border-radius: 1rem; background: var(--panel); }
 
 .choices {

@@ -6,6 +6,7 @@ import ./figure { Figure }
 import ./flaps { Flaps }
 import ./notice { Notice }
 import ./planner { GroupSize, largest_group, smallest_group }
+import ./records
 import ./session
 import ./settings { Pace }
 import ./wording
@@ -22,6 +23,9 @@ pub view Welcome() {
     </p>
     <div class="check-in">
       <Lineup/>
+      if records.best_at(settings.pace) is some(best) {
+        <p class="record">"Your record at this pace: {best} flights"</p>
+      }
       <Choices/>
     </div>
     <Examples/>

@@ -1,0 +1,51 @@
+import test_tabs { css, open_blank_tab }
+import ./player { Pick, new_player }
+
+with test_tabs
+
+const good_day: List<Pick> = [:right, :right, :right, :right]
+
+test "a record is saved as soon as it's earned, and only for its own pace" {
+  var player = new_player(size: 3)
+  player.play_day(good_day)
+  player.leave_evening()
+  player.play_day([:right, :previous, :previous, :right])
+  player.tab.reload()
+  expect player.tab.texts(css(".record")) == ["Your record at this pace: 3 flights"]
+  player.tab.click("Stroll")
+  expect player.tab.count(css(".record")) == 0
+}
+
+test "only a larger group beats the record" {
+  for (size, stamps) in [
+    (3, List<Text>()),
+    (2, ["Your record is 3"]),
+    (3, ["Your record is 3"]),
+    (4, ["New record, up from 3"]),
+  ] {
+    var player = new_player(size: size)
+    player.play_day(good_day)
+    player.end_week()
+    expect player.tab.texts(css(".stamp")) == stamps
+  }
+}
+
+test "two tabs that play at once keep the better record and their own paces" {
+  var first = new_player(size: 2), second = new_player(size: 4)
+  second.play_day(good_day)
+  second.tab.reload()
+  second.tab.click("Stroll")
+  first.play_day(good_day)
+  first.end_week()
+  expect first.tab.texts(css(".stub dd"))[2] == "Sprint"
+  second.tab.click("Sprint")
+  expect second.tab.texts(css(".record")) == ["Your record at this pace: 4 flights"]
+}
+
+test "saved settings that make no sense are ignored" {
+  tab = open_blank_tab()
+  tab.store(:local, "settings", `{"first_size": 40}`)
+  tab.store(:local, "records", "lots")
+  tab.visit("/")
+  expect tab.count(css(".lineup li")) == 3 and tab.count(css(".record")) == 0
+}
