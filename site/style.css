@@ -23,6 +23,7 @@
   --card: #1b2542;
   --popover: #1b2542;
   --muted: #121a2f;
+  --secondary: #2a365c;
   --accent: #2a365c;
   --border: #33406a;
   --muted-foreground: #b4bfdc;

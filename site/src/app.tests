@@ -1,4 +1,5 @@
 import test_tabs { css, open_tab, role, wait }
+import ./player { Player, new_player }
 
 with test_tabs
 
@@ -38,4 +39,52 @@ test "each announcement shows for as long as the pace says" {
   expect tab.has_text(css(".sign h2"), "Change 1 ")
   wait(200ms)
   expect tab.has_text(css(".sign h2"), "Change 2 ")
+}
+
+fn expect_sign_to_fit(player: Player, height: Int) {
+  tab = player.tab
+  expect not tab.overflows_horizontally(css("html"))
+    and not tab.overflows_horizontally(css(".sign"))
+  parts = tab.bounding_boxes(css(".sign > :not(.time-left)"))
+  for at in 1..parts.size { expect not parts[at].overlaps(parts[at - 1]) }
+  terminal = tab.bounding_box(css(".terminal"))
+  expect terminal.y + terminal.height <= F64(height)
+}
+
+test "the largest group fits each screen without scrolling" {
+  set_time_limit(120s)
+  (width, height) = each((360, 640), (740, 360), (768, 1024), (1280, 640))
+  var player = new_player(size: 8)
+  player.tab.resize(width, height)
+  wait(1s)
+  expect_sign_to_fit(player, height)
+  player.begin_day()
+  while player.heading().starts_with("Change") {
+    expect_sign_to_fit(player, height)
+    player.hear_change()
+  }
+
+  expect_sign_to_fit(player, height)
+  _ = player.answer(:made_up)
+  expect_sign_to_fit(player, height)
+}
+
+test "the first screen and the report fit a phone" {
+  set_time_limit(120s)
+  var player = new_player()
+  player.tab.resize(360, 640)
+  player.play_day([:right, :previous, :someone_elses, :made_up])
+  expect_sign_to_fit(player, 640)
+  player.end_week()
+  expect not player.tab.overflows_horizontally(css("html"))
+  player.tab.click("Play another week")
+  player.tab.click("8")
+  expect not player.tab.overflows_horizontally(css("html"))
+}
+
+test "clicking about at random breaks nothing" {
+  set_time_limit(120s)
+  var player = new_player()
+  player.begin_day()
+  player.tab.run_random_steps(60)
 }

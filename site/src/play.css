@@ -11,7 +11,9 @@ header { display: grid; grid-template-columns: 1fr auto 1fr; align-items: center
 h1 { margin: 0; font-size: 1.05rem; }
 h1 span { color: var(--yellow); }
 
-.tools { display: flex; justify-content: end; }
+.tools { display: flex; justify-content: end; gap: 0.25rem; }
+.tools button { width: 2.4rem; height: 2.4rem; }
+.tools :global(svg) { width: 1.3rem; height: 1.3rem; }
 
 .calendar { display: flex; gap: 0.25rem; margin: 0; padding: 0; list-style: none; }
 
@@ -32,4 +34,16 @@ h1 span { color: var(--yellow); }
   header { grid-template-columns: auto 1fr; }
   h1 { position: absolute; width: 1px; overflow: hidden; clip-path: inset(50%); white-space: nowrap; }
   .calendar li { padding-inline: 0.5rem; }
+}
+
+/* On a phone that's held sideways, the sign goes beside the terminal. */
+@media (max-height: 34rem) and (min-width: 36rem) {
+  .play {
+    display: grid;
+    grid-template: auto calc(100dvh - 3.75rem) / minmax(0, 1fr) minmax(0, 1fr);
+    gap: 0.4rem;
+    padding: 0.4rem;
+  }
+
+  header { grid-column: 1 / -1; }
 }

@@ -62,7 +62,7 @@ view PauseDialog() {
       }
       <div class="row">
         <button class="primary" autofocus on.click={session.resume()}>"Resume"</button>
-        <button on.click={session.end_week()}>"End the week"</button>
+        <button on.click={session.show_report()}>"End the week"</button>
       </div>
     </div>
   </dialog.Dialog>

@@ -88,6 +88,9 @@ test "a day that's cut short is left out, and another week starts afresh" {
   expect player.tab.texts(css(".stub dd")) == ["3 of 4", "1", "Sprint"]
 
   player.tab.click("Play another week")
+  player.tab.click("Back to your last report")
+  expect player.tab.texts(css(".stub dd")) == ["3 of 4", "1", "Sprint"]
+  player.tab.click("Play another week")
   player.tab.click("Start the week")
   expect player.heading() == "Monday's departures"
   expect player.tab.count(css(".calendar .kept")) == 0

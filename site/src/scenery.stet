@@ -1,6 +1,6 @@
-// The terminal's planes and furniture, seen from above.
+// The terminal's planes and furniture.
 
-// It points down the screen, at a gate on the far side of the hall.
+// It's seen from above, and points down the screen at a gate on the far side of the hall.
 pub view Plane(color: Literal) {
   <svg class="plane" viewBox="-70 0 140 112" aria-hidden="true">
     <path class="bridge" d="M5 90 L24 97 V130"/>
@@ -34,4 +34,30 @@ view Plant(y: Int) {
       <path class="leaf" transform="rotate({leaf * 51})" d="M0 0 Q7 -9 0 -19 Q-7 -9 0 0"/>
     }
   </g>
+}
+
+// The view through the check-in hall's window. A narrow screen shows just the middle.
+pub view Airfield() {
+  <svg
+    class="airfield"
+    viewBox="0 0 960 100"
+    preserveAspectRatio="xMidYMax slice"
+    aria-hidden="true"
+  >
+    <circle class="sun" cx="800" cy="88" r="26"/>
+    <path class="cloud" d="M205 34 h74 M224 25 h34 M640 26 h56 M872 44 h60 M884 35 h28"/>
+    <path
+      class="far-buildings"
+      d="M0 100 V86 H50 V78 H160 Q195 62 230 78 V90 H690 V82 H740 V92 H850 V80 H960 V100 Z"
+    />
+    <path
+      class="tower"
+      d="M92 100 L97 44 L85 38 L81 22 H103 V8 H105 V22 H127 L123 38 L111 44 L116 100 Z"
+    />
+    <path class="tower-glass" d="M86 26 H122 L120 35 H88 Z"/>
+    <g class="takeoff">
+      <path d="M-34 -13 h6 l11 10 h38 q12 1 14 7 q-3 3 -14 3 h-38 q-10 -2 -13 -8 Z M8 4 l-19 14 h-6 l9 -14 Z"/>
+    </g>
+    <path class="mullions" d="M160 0 V100 M320 0 V100 M480 0 V100 M640 0 V100 M800 0 V100"/>
+  </svg>
 }

@@ -68,8 +68,7 @@ fn begin_day() {
 }
 
 // A day that's cut short isn't reported, since it doesn't show whether its group was kept current.
-pub fn end_week() {
-  if @screen != :playing { return }
+pub fn show_report() {
   @screen = if @week.finished_days().is_empty() { :welcome } else { :report }
 }
 

@@ -66,15 +66,22 @@ footer button { padding-inline: 1.25rem; font-size: 1rem; font-weight: 700; }
 
 @keyframes run-out { to { scale: 0 1; } }
 
-@media (max-width: 40rem) {
+@media (max-width: 40rem), (max-height: 34rem) {
   .sign { height: 14rem; padding: 0.7rem 0.4rem 0.8rem; }
+  .headline { font-size: min(1.9rem, 8vw); }
+  .summary .row { font-size: 1.1rem; }
   .sentence { font-size: 1.05rem; }
   footer p { font-size: 0.85rem; }
   .departures { font-size: 1.15rem; gap: 0.15em 1em; }
   .departures:not(.crowded) { max-width: 12em; }
-  .departures.crowded { font-size: min(3.8vw, 1.1rem); gap: 0.35em 0.7em; }
+  .departures.crowded { font-size: min(3.7vw, 1.1rem); gap: 0.35em 1.1em; }
 }
 
 @media (pointer: coarse) {
   .hint span { display: none; }
+}
+
+@media (max-height: 34rem) and (min-width: 36rem) {
+  .sign { height: 100%; }
+  .departures.crowded { font-size: 1.8vw; }
 }

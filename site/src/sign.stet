@@ -107,7 +107,7 @@ view Evening() {
   </div>
   <footer>
     if session.week.is_last_day() {
-      <button class="primary" autofocus on.click={session.end_week()}>"See your report"</button>
+      <button class="primary" autofocus on.click={session.show_report()}>"See your report"</button>
     } else {
       <button class="primary" autofocus on.click={session.start_tomorrow()}>
         "On to {weekdays[session.week.weekday() + 1]}"

@@ -154,13 +154,18 @@ ul { margin: 0; padding: 0; list-style: none; --step: min(13%, 84% / var(--count
   border-top-color: var(--ink);
 }
 
-@media (max-width: 48rem) {
+@media (max-width: 48rem), (max-height: 34rem) {
   .terminal { height: clamp(17rem, 100dvh - 19rem, 32rem); --apron: 17%; }
   .gates { grid-template-rows: 23.5% 23.5%; }
   ul { --step: min(24%, 96% / var(--count)); }
   .city, .tag { padding-inline: 0.3em; }
   .walker.away { top: 69%; left: calc((var(--column) + 0.5) * 100% / 6); scale: 0.75; }
   .walker.away.far { top: 29%; }
+  .walker.away .tag { opacity: 0; }
+}
+
+@media (max-height: 34rem) and (min-width: 36rem) {
+  .terminal { height: 100%; }
 }
 
 @media (prefers-reduced-motion: reduce) {

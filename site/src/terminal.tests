@@ -1,5 +1,5 @@
-import test_tabs { css, wait }
-import ./player { Pick, Player, new_player }
+import test_tabs { BoundingBox, css, wait }
+import ./player { Pick, Player, every_gate, new_player }
 
 with test_tabs
 
@@ -99,4 +99,24 @@ test "a gate does nothing until someone asks, and a second choice doesn't count"
   player.tab.fire_event("Gate {player.gate_of(city)}", "click")
   wait(1300ms)
   expect player.tab.texts(css(".sign strong")) == ["Outdated gate"]
+}
+
+test "a traveler ends up nearer to the chosen gate than to any other" {
+  set_time_limit(120s)
+  var player = new_player()
+  player.tab.resize(each(390, 1280), 800)
+  player.begin_day()
+  for chosen in ["A2", "B6"] {
+    _ = player.await_question()
+    player.tab.click("Gate {chosen}")
+    wait(1300ms)
+    walker = player.tab.bounding_box(css(".walker.away"))
+    distances = player.tab.bounding_boxes(css(".gate .number")).map(sign => distance(sign, walker))
+    expect distances.find(distances.min() else 0.0) == every_gate.find(chosen)
+    player.wait_for_next()
+  }
+}
+
+fn distance(a: BoundingBox, b: BoundingBox) -> F64 {
+  (a.x + a.width / 2.0 - b.x - b.width / 2.0).hypot(a.y + a.height / 2.0 - b.y - b.height / 2.0)
 }

@@ -19,13 +19,20 @@ h1 { display: grid; gap: 0.14em; margin: 0; font-size: clamp(1.1rem, 5.7vw, 2.9r
   text-wrap: balance;
 }
 
+.window {
+  position: relative;
+  background: linear-gradient(#7fb6e6, #fbdcb0 62%, #c9b898 62%, var(--floor) 65%);
+}
+
 .lineup {
+  position: relative;
+  align-items: end;
+  height: 10rem;
   display: flex;
   justify-content: center;
   gap: 1.5%;
   margin: 0;
   padding: 1.25rem 1rem 0.6rem;
-  background: linear-gradient(#7fb6e6, #fbdcb0 62%, #c9b898 62%, var(--floor) 65%);
   color: var(--ink);
   font-size: 0.85rem;
   font-weight: 700;
@@ -34,6 +41,8 @@ h1 { display: grid; gap: 0.14em; margin: 0; font-size: clamp(1.1rem, 5.7vw, 2.9r
 }
 
 .lineup li { flex: 0 1 5.5rem; min-width: 0; }
+
+.link { justify-self: center; }
 
 .record {
   margin: 0;

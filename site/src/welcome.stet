@@ -7,6 +7,7 @@ import ./flaps { Flaps }
 import ./notice { Notice }
 import ./planner { GroupSize, largest_group, smallest_group }
 import ./records
+import ./scenery { Airfield }
 import ./session
 import ./settings { Pace }
 import ./wording
@@ -22,12 +23,15 @@ pub view Welcome() {
       "in your head for five days, and find out whether old answers are what trip you."
     </p>
     <div class="check-in">
-      <Lineup/>
+      <div class="window"><Airfield/><Lineup/></div>
       if records.best_at(settings.pace) is some(best) {
         <p class="record">"Your record at this pace: {best} flights"</p>
       }
       <Choices/>
     </div>
+    if not session.week.finished_days().is_empty() {
+      <button class="link" on.click={session.show_report()}>"Back to your last report"</button>
+    }
     <Examples/>
   </div>
 }
