@@ -17,8 +17,7 @@
 }
 
 /* The look and the ready-made parts take their grays from these. */
-:root, .dark {
-  color-scheme: dark;
+.dark {
   --background: #121a2f;
   --card: #1b2542;
   --popover: #1b2542;

@@ -11,7 +11,7 @@ task scroll_to_top {
 }
 
 view Page() {
-  <main class="dark" on.keydown={keys.press(event)}>
+  <main on.keydown={keys.press(event)}>
     match session.screen {
       :welcome => <Welcome/>
       :playing => <Play/>

@@ -47,8 +47,7 @@ fn expect_sign_to_fit(player: Player, height: Int) {
     and not tab.overflows_horizontally(css(".sign"))
   parts = tab.bounding_boxes(css(".sign > :not(.time-left)"))
   for at in 1..parts.size { expect not parts[at].overlaps(parts[at - 1]) }
-  terminal = tab.bounding_box(css(".terminal"))
-  expect terminal.y + terminal.height <= F64(height)
+  expect tab.bounding_box(css("main")).height <= F64(height)
 }
 
 test "the largest group fits each screen without scrolling" {

@@ -59,7 +59,7 @@ view DayReplay(day: Day, group: List<Traveler>) {
       "the dot is the one that you chose."
       <span class="narrow-only">" Scroll sideways for the rest of the day."</span>
     </p>
-    <Answers day={day} group={group}/>
+    <div class="answers"><Answers day={day} group={group}/></div>
   </div>
 }
 

@@ -1,7 +1,7 @@
 .terminal {
   container-type: size;
   position: relative;
-  height: clamp(19rem, 100dvh - 18.75rem, 38rem);
+  height: clamp(19rem, 100dvh - 19.25rem, 38rem);
   overflow: hidden;
   border-radius: 1rem;
   background: #283252;
@@ -155,7 +155,7 @@ ul { margin: 0; padding: 0; list-style: none; --step: min(13%, 84% / var(--count
 }
 
 @media (max-width: 48rem), (max-height: 34rem) {
-  .terminal { height: clamp(17rem, 100dvh - 19rem, 32rem); --apron: 17%; }
+  .terminal { height: clamp(17rem, 100dvh - 19.5rem, 32rem); --apron: 17%; }
   .gates { grid-template-rows: 23.5% 23.5%; }
   ul { --step: min(24%, 96% / var(--count)); }
   .city, .tag { padding-inline: 0.3em; }

@@ -44,16 +44,20 @@ h1 { display: grid; gap: 0.14em; margin: 0; font-size: clamp(1.1rem, 5.7vw, 2.9r
 
 .link { justify-self: center; }
 
+/* It floats, so that the buttons don't jump when a pace with no record is chosen. */
 .record {
+  position: absolute;
+  top: 0;
+  right: 0;
   margin: 0;
-  padding: 0.25rem;
-  background: #2a365c;
+  padding: 0.15rem 0.9rem;
+  border-bottom-left-radius: 0.75rem;
+  background: var(--panel);
   color: var(--yellow);
   font-weight: 700;
-  text-align: center;
 }
 
-.check-in { overflow: hidden; border: 1px solid var(--line); border-radius: 1rem; background: var(--panel); }
+.check-in { position: relative; overflow: hidden; border: 1px solid var(--line); border-radius: 1rem; background: var(--panel); }
 
 .choices {
   display: flex;
