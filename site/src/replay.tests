@@ -27,8 +27,18 @@ fn gates_along(tab: BrowserTab, path: Str) -> List<Text> {
   gates
 }
 
+// Reads the number at the start of some text, as in "12.5 0)".
+fn number_in(text: Str) -> F64 { text.cut(' ').0.to_float() else panic("no number in {text}") }
+
+// How many times a line changes rows to the left of the question that has this transform.
+fn bends_before(path: Str, transform: Str) -> Int {
+  x = number_in(transform.strip_prefix("translate(") else "")
+  path.split('C').list()[1..].count(bend => number_in(bend) < x)
+}
+
 test "the chart and the table retrace the day as the player heard it" {
   var player = new_player(size: 4), rows = List<Text>(), right_gates = List<Text>()
+  var moves_so_far = List<List<Int>>()
   player.begin_day()
   for (pick, label) in one_of_each {
     (city, chosen) = player.answer(pick)
@@ -37,6 +47,7 @@ test "the chart and the table retrace the day as the player heard it" {
     said = if owner is some(other) { "{chosen} ({other}'s)" } else { chosen }
     rows.push("Q{rows.size + 1} {city} {player.gates[city].join(" → ")} {said} {label}")
     right_gates.push(player.gate_of(city))
+    moves_so_far.push(player.gates.values().map(gates => gates.size - 1))
     player.wait_for_next()
   }
 
@@ -48,7 +59,16 @@ test "the chart and the table retrace the day as the player heard it" {
   for at, city in player.gates.keys() {
     route = ".routes > :nth-child({13 + at})"
     expect tab.texts(css("{route} text")) == [city, city]
-    expect gates_along(tab, tab.attribute(css("{route} path"), "d") else "") == player.gates[city]
+    ends =
+      ["first", "last"].map(end => tab.attribute(css("{route} text:{end}-of-type"), "y") else "")
+    expect ends.map(y => gate_at(tab, y)) == [player.gates[city][0], player.gate_of(city)]
+
+    path = tab.attribute(css("{route} path"), "d") else ""
+    expect gates_along(tab, path) == player.gates[city]
+    for question, moves in moves_so_far {
+      transform = tab.attribute(css(".routes > :nth-child({17 + question})"), "transform") else ""
+      expect bends_before(path, transform) == moves[at]
+    }
   }
 
   for at, (_, chosen) in player.answers {

@@ -103,3 +103,13 @@ test "a week that's ended in the middle leaves nothing behind for the next" {
   player.play_day([:right, :right, :right, :right])
   expect player.tab.is_visible("4 of 4 right")
 }
+
+test "each week is a different one" {
+  var player = new_player(size: 6)
+  player.read_departures()
+  first_week = copy player.gates
+  player.end_week()
+  player.tab.click("Start the week")
+  player.read_departures()
+  expect player.gates != first_week
+}
