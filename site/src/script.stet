@@ -11,6 +11,11 @@ pub type Script { pub readonly beats: List<Beat> }
   claim @beats.size > 0 and @beats[0].cue == :opening
   claim every track in @beats[0].board.tracks { track.former.is_empty() }
   claim every at in 1..@beats.size { can_come_after(@beats[at - 1].board, @beats[at]) }
+  claim every at in 1..@beats.size {
+    if @beats[at].cue is :announce(:takeover(flight, leaver)) {
+      takes_gate_just_left(@beats, at, flight, leaver)
+    }
+  }
 
 // Only an announcement changes the board, and a question is only about a flight whose previous gate
 // is nobody's current gate.
@@ -22,6 +27,15 @@ spec fn can_come_after(before: Board, beat: Beat) -> Bool {
   }
 }
 
+// A player who reads "the gate that the leaver just left" can only mean one gate: the beat before
+// was an announcement that moved the leaver, and the flight gets the gate that it had until then.
+spec fn takes_gate_just_left(beats: [Beat], at: Int, flight: Flight, leaver: Flight) -> Bool {
+  at >= 2
+    and beats[at - 1].cue is :announce(_)
+    and beats[at - 1].board.tracks[leaver].gate != beats[at - 2].board.tracks[leaver].gate
+    and beats[at].board.tracks[flight].gate == beats[at - 2].board.tracks[leaver].gate
+}
+
 pub fn Script.new(opening: Board) -> Script {
   require opening.tracks.all(track => track.former.is_empty())
 
@@ -30,12 +44,15 @@ pub fn Script.new(opening: Board) -> Script {
 
 pub fn Script.latest(self) -> read Beat { @beats[@beats.size - 1] }
 
-// Returns false, and adds nothing, if the board doesn't allow the announcement.
+// Returns false, and adds nothing, if the board doesn't allow the announcement, or if it's a
+// takeover straight after a question, when no gate has "just" been left.
 pub fn Script.announce(edit self, announcement: Announcement) -> Bool {
-  claim result == old @latest().board.allows(announcement)
+  spec is_late = announcement is :takeover(_, _) and old @latest().cue is :ask(_)
+  claim result == (old @latest().board.allows(announcement) and not is_late)
   claim if not result { identical(self, old self) }
 
   if not @latest().board.allows(announcement) { return false }
+  if announcement is :takeover(_, _) and @latest().cue is :ask(_) { return false }
   @beats.push(Beat { cue: :announce(announcement), board: @latest().board.after(announcement) })
   true
 }

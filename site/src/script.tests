@@ -27,3 +27,14 @@ test "a question waits until the flight's previous gate is empty" {
   expect script.ask(0)
   expect script.question_count() == 1
 }
+
+test "a gate is no longer just left once a question has come between" {
+  var script = script_of([3, 7], [:announce(:move(0, 5)), :ask(0)])
+  expect not script.announce(:takeover(1, 0))
+  expect script.beats.size == 3
+
+  // The same gate can still be given by name, and the next one that's left can be taken over.
+  expect script.announce(:move(1, 3))
+  expect script.announce(:takeover(0, 1))
+  expect script.latest().board.gate_of(0) == 7
+}
