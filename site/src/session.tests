@@ -1,5 +1,5 @@
 import test_tabs { css, role, wait }
-import ./player { new_player }
+import ./player { Player, new_player }
 
 with test_tabs
 
@@ -53,6 +53,81 @@ test "a question waits in a hidden tab without a pause" {
   wait(1m)
   player.tab.show()
   expect not player.tab.is_visible(role(:dialog)) and player.heading() == "Question 1 of 4"
+}
+
+type Interruption = pause_button | pause_key | hidden_tab | lost_focus
+
+// Goes away for a minute, and comes back to a game that has to be paused.
+fn interrupt(player: Player, how: Interruption) {
+  tab = player.tab
+  match how {
+    :pause_button => tab.click("Pause")
+    :pause_key => tab.press("p")
+    :hidden_tab => tab.hide()
+    :lost_focus => leave_window(player)
+  }
+
+  wait(1m)
+  if how == :hidden_tab { tab.show() }
+  expect tab.is_visible(role(:dialog))
+  tab.click("Resume")
+}
+
+// Tab, at the page's last control, moves the focus out to the browser's own toolbar.
+fn leave_window(player: Player) { player.tab.press_in("Gate B6", "tab") }
+
+test "no announcement goes by once the window has lost the focus" {
+  var player = new_player()
+  player.begin_day()
+  heading = player.heading()
+
+  // The focus can move about inside the page.
+  player.tab.press_in("Gate B5", "tab")
+  expect player.heading() == heading
+
+  leave_window(player)
+  wait(1m)
+  expect player.heading() == "Paused"
+  player.tab.click("Resume")
+  expect player.heading() == "{heading} Same one again"
+}
+
+test "a question waits without a pause when the window loses the focus" {
+  var player = new_player()
+  player.begin_day()
+  _ = player.await_question()
+  leave_window(player)
+  wait(1m)
+  expect not player.tab.is_visible(role(:dialog)) and player.heading() == "Question 1 of 4"
+}
+
+test "someone who's interrupted at every turn still sees each announcement in full" {
+  how = each(Interruption.pause_button, :pause_key, :hidden_tab, :lost_focus)
+  delay = each(0s, 1100ms, 1800ms)
+  var player = new_player(size: 2), changes = 0
+  player.begin_day()
+  for _ in 0..4 {
+    while player.heading().starts_with("Change") {
+      changes += 1
+      (heading, sentence) = (player.heading(), player.sentence())
+      expect heading.starts_with("Change {changes} ") and not heading.ends_with("again")
+      wait(delay)
+      interrupt(player, how)
+      wait(1900ms)
+      expect player.heading() == "{heading} Same one again" and player.sentence() == sentence
+      player.hear_change()
+    }
+
+    city = player.await_question()
+    player.tab.click("Gate {player.gate_of(city)}")
+    wait(delay)
+    interrupt(player, how)
+    wait(1250ms)
+    expect player.tab.texts(css(".sign strong")) == ["Right"]
+    player.wait_for_next()
+  }
+
+  expect player.tab.is_visible("4 of 4 right")
 }
 
 test "a gate can be typed, but not while the game is paused" {
