@@ -24,6 +24,21 @@ pub type Day {
   claim every later in 0..@answers.size {
     every earlier in 0..later { @answers[earlier].at < @answers[later].at }
   }
+  // Each question that has been passed has an answer.
+  claim every at in 0..@at {
+    if @script.beats[at].cue is :ask(_) {
+      any answer in @answers { answer.at == at }
+    }
+  }
+  claim @answers.size
+    == @script.beats[..@at].count(beat => beat.cue is :ask(_)) + Int(@answers.last()?.at == @at)
+  // No beat is skipped or gone back to, and no answer is changed.
+  claim every method {
+    identical(@script, old @script)
+      and old @at <= @at <= old @at + 1
+      and @answers.size >= old @answers.size
+      and @answers[..old @answers.size] == old @answers
+  }
 
 spec fn is_answer_to(answer: Answer, beat: Beat) -> Bool {
   beat.cue == :ask(answer.flight)
@@ -87,7 +102,11 @@ pub fn Day.direct_to(edit self, chosen: Gate) -> Verdict? {
 
 pub fn Day.is_at_last_beat(self) -> Bool { @at + 1 == @script.beats.size }
 
-pub fn Day.is_over(self) -> Bool { @is_at_last_beat() and @scene() is not :question(_) }
+pub fn Day.is_over(self) -> Bool {
+  claim result == (@at + 1 == @script.beats.size and @answers.size == @script.question_count())
+
+  @is_at_last_beat() and @scene() is not :question(_)
+}
 
 pub fn Day.board_at(self, answer: Answer) -> read Board { @script.beats[answer.at].board }
 
@@ -101,4 +120,49 @@ pub fn Day.count(self, verdict: Verdict) -> Size {
 }
 
 // The player has kept a group current if at most one of their answers was wrong.
-pub fn Day.was_kept_current(self) -> Bool { @is_over() and @answers.size - @count(:right) <= 1 }
+pub fn Day.was_kept_current(self) -> Bool {
+  claim result == (@is_over() and @answers.count(answer => not is_right(@script, answer)) <= 1)
+
+  // Nobody gets there by leaving questions out. Of any two in the script, one was answered rightly.
+  claim if result {
+    every later in 0..@script.beats.size {
+      every earlier in 0..later { not was_missed(self, earlier) or not was_missed(self, later) }
+    }
+  }
+
+  proof counts_complement(
+    @answers,
+    answer => not is_right(@script, answer),
+    answer => answer.verdict == :right,
+  )
+  proof two_count_twice(@answers, answer => not is_right(@script, answer))
+  @is_over() and @answers.size - @count(:right) <= 1
+}
+
+// This goes by the gate that was chosen, and not by the verdict that it was given.
+pub spec fn is_right(script: Script, answer: Answer) -> Bool {
+  script.beats.get(answer.at) is some(beat)
+    and beat.board.tracks.get(answer.flight) is some(track)
+    and track.gate == answer.chosen
+}
+
+// Whether this beat is a question that has no right answer.
+spec fn was_missed(day: Day, at: Int) -> Bool {
+  day.script.beats[at].cue is :ask(_)
+    and not any answer in day.answers { answer.at == at and is_right(day.script, answer) }
+}
+
+proof fn counts_complement(answers: [Answer], f: fn(Answer) -> Bool, g: fn(Answer) -> Bool) {
+  require every answer in answers { f(answer) != g(answer) }
+  claim answers.count(f) + answers.count(g) == answers.size
+}
+
+proof fn two_count_twice(answers: [Answer], f: fn(Answer) -> Bool) {
+  claim every later in 0..answers.size {
+    every earlier in 0..later {
+      if f(answers[earlier]) and f(answers[later]) { answers.count(f) >= 2 }
+    }
+  }
+
+  if answers.size > 0 { two_count_twice(answers[..answers.size - 1], f) }
+}

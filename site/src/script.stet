@@ -10,6 +10,7 @@ pub data Beat { cue: Cue, board: Board }
 pub type Script { pub readonly beats: List<Beat> }
   claim @beats.size > 0 and @beats[0].cue == :opening
   claim every track in @beats[0].board.tracks { track.former.is_empty() }
+  claim every beat in @beats { beat.board.tracks.size == @beats[0].board.tracks.size }
   claim every at in 1..@beats.size { can_come_after(@beats[at - 1].board, @beats[at]) }
   claim every at in 1..@beats.size {
     if @beats[at].cue is :announce(:takeover(flight, leaver)) {
