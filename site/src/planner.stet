@@ -15,10 +15,23 @@ const drafts_per_question = 60
 // A larger group asks more, so that a few lucky questions can't carry it.
 pub fn questions_for(size: GroupSize) -> Int { max(size, fewest_questions) }
 
+// A day with too few questions would count as kept however little the player remembered. The
+// evening follows the last answer, so a day has to end on a question.
+pub spec fn is_full_day(script: Script, size: Int) -> Bool {
+  script.beats[0].board.tracks.size == size
+    and script.question_count() == max(size, 4)
+    and script.latest().cue is :ask(_)
+}
+
 pub fn plan_day(size: GroupSize, edit rng: Rng) -> Script {
+  claim is_full_day(result, size)
+
   opening = Board.opening(rng.sample(every_gate(), size)) else panic("a sample has no repeats")
   var script = Script(opening), asker: Flight = rng.below(size)
   for question in 0..questions_for(size) {
+    invariant script.beats[0].board.tracks.size == size and script.question_count() == question
+    invariant question == 0 or script.latest().cue is :ask(_)
+
     // The first run is longer, to stir the whole group before anyone asks.
     changes = if question == 0 { max(size, 3) } else { rng.between(2, 4) }
     add_question(edit script, asker, changes, edit rng)
@@ -31,9 +44,20 @@ pub fn plan_day(size: GroupSize, edit rng: Rng) -> Script {
 // The asker is chosen first and the changes are drafted to suit, since choosing among whoever could
 // fairly ask would favor the flights that have just moved.
 fn add_question(edit script: Script, asker: Flight, changes: Int, edit rng: Rng) {
+  claim script.beats[0] == old script.beats[0] and script.latest().cue == :ask(asker)
+  claim script.question_count() == old script.question_count() + 1
+
   settled = script.beats.size
   for _ in 0..drafts_per_question {
-    for _ in 0..changes { add(edit script, random_change(script, edit rng)) }
+    invariant script.beats == old script.beats
+
+    for _ in 0..changes {
+      invariant script.beats.size >= settled and script.beats[..settled] == old script.beats
+      invariant script.question_count() == old script.question_count()
+
+      add(edit script, random_change(script, edit rng))
+    }
+
     if is_worth_asking(script, asker) and script.ask(asker) { return }
     script.cut_back_to(settled)
   }

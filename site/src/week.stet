@@ -3,7 +3,7 @@
 import random
 import ./board { Gate }
 import ./day { Day }
-import ./planner { GroupSize, largest_group, plan_day, smallest_group }
+import ./planner { GroupSize, is_full_day, largest_group, plan_day, smallest_group }
 import ./verdict { Verdict }
 
 pub const weekdays: List<Text> = ["Monday", "Tuesday", "Wednesday", "Thursday", "Friday"]
@@ -13,8 +13,36 @@ pub type Week {
   pub readonly earlier_days: List<Day> = [],
   pub readonly today: Day,
 }
+  // There are five days at most, and none begins until the one before is over.
+  claim @earlier_days.size < 5
+  claim every day in @earlier_days { day.is_over() and is_proper(day) }
+  claim is_proper(@today)
+  claim every at in 1..@earlier_days.size {
+    @earlier_days[at].group_size() == size_after(@earlier_days[at - 1])
+  }
+  claim if @earlier_days.last() is some(yesterday) { @today.group_size() == size_after(yesterday) }
+  // A day that has been played never changes.
+  claim every method {
+    @seed == old @seed
+      and @earlier_days.size >= old @earlier_days.size
+      and @earlier_days[..old @earlier_days.size] == old @earlier_days
+  }
 
-pub fn Week.new(size: GroupSize, seed: Int) -> Week { Week { seed, today: new_day(size, seed, 0) } }
+spec fn is_proper(day: Day) -> Bool {
+  2 <= day.group_size() <= 8 and is_full_day(day.script, day.group_size())
+}
+
+// One more traveler after a day that was kept, and otherwise one fewer, from 2 to 8.
+spec fn size_after(day: Day) -> Int {
+  if day.was_kept_current() { min(day.group_size() + 1, 8) } else { max(day.group_size() - 1, 2) }
+}
+
+pub fn Week.new(size: GroupSize, seed: Int) -> Week {
+  claim result.earlier_days.is_empty() and result.today.group_size() == size
+  claim result.today.at == 0 and result.today.answers.is_empty()
+
+  Week { seed, today: new_day(size, seed, 0) }
+}
 
 fn new_day(size: GroupSize, seed: Int, weekday: Size) -> Day {
   var rng = random.stream(seed, weekday)
@@ -24,24 +52,40 @@ fn new_day(size: GroupSize, seed: Int, weekday: Size) -> Day {
 // Monday is 0.
 pub fn Week.weekday(self) -> Size { @earlier_days.size }
 
-pub fn Week.is_last_day(self) -> Bool { @weekday() + 1 == weekdays.size }
+pub fn Week.is_last_day(self) -> Bool {
+  claim result == (@earlier_days.size == 4)
+
+  @weekday() + 1 == weekdays.size
+}
 
 pub fn Week.step(edit self) { @today.step() }
 
 pub fn Week.direct_to(edit self, chosen: Gate) -> Verdict? { @today.direct_to(chosen) }
 
 pub fn Week.tomorrows_size(self) -> GroupSize {
+  claim result == size_after(@today)
+
   change = if @today.was_kept_current() { 1 } else { -1 }
   (@today.group_size() + change).clamp(smallest_group, largest_group)
 }
 
 // It does nothing before today is over, or on Friday.
 pub fn Week.begin_tomorrow(edit self) {
+  claim if old @today.is_over() and old @earlier_days.size < 4 {
+    @earlier_days == old @earlier_days + [old @today] and @today.at == 0
+  } else {
+    identical(self, old self)
+  }
+
   if not @today.is_over() or @is_last_day() { return }
   tomorrow = new_day(@tomorrows_size(), @seed, @weekday() + 1)
   @earlier_days.push(replace(edit @today, tomorrow))
 }
 
 pub fn Week.finished_days(self) -> List<Day> {
+  claim result.size <= 5 and every day in result { day.is_over() }
+  claim result.size == @earlier_days.size + Int(@today.is_over())
+  claim every at, day in result { day == (@earlier_days.get(at) else @today) }
+
   if @today.is_over() { @earlier_days + [@today] } else { @earlier_days }
 }

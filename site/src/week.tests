@@ -1,9 +1,11 @@
-fn finish_today(edit week: Week, is_good: Bool) {
+// The first few answers are wrong, and the rest are right.
+fn finish_today(edit week: Week, wrong: Int) {
   while not week.today.is_over() {
     if week.today.scene() is :question(flight) {
       board = week.today.board()
       previous = board.previous_gate_of(flight) else panic("an asker has moved")
-      _ = week.direct_to(if is_good { board.gate_of(flight) } else { previous })
+      is_right = week.today.answers.size >= wrong
+      _ = week.direct_to(if is_right { board.gate_of(flight) } else { previous })
     } else {
       week.step()
     }
@@ -13,7 +15,7 @@ fn finish_today(edit week: Week, is_good: Bool) {
 fn sizes_after(first_size: GroupSize, good_days: [Bool]) -> List<Int> {
   var week = Week(first_size, 1)
   for is_good in good_days {
-    finish_today(edit week, is_good)
+    finish_today(edit week, if is_good { 0 } else { largest_group })
     week.begin_tomorrow()
   }
 
@@ -33,6 +35,25 @@ test "there's no day after Friday" {
   expect sizes_after(2, [true, true, true, true, true, true]) == [2, 3, 4, 5, 6]
 }
 
+test "any week has five days, each sized by how the one before went" (
+  first_size: GroupSize,
+  seed: Int,
+  slips: [u8; 5],
+) {
+  var week = Week(first_size, seed), size: Int = first_size
+  for weekday in 0..5 {
+    expect week.weekday() == weekday and week.today.group_size() == size
+    wrong = Int(slips[weekday]) % 4
+    finish_today(edit week, wrong)
+    expect week.today.was_kept_current() == (wrong < 2)
+    if wrong < 2 and size < 8 { size += 1 }
+    if wrong >= 2 and size > 2 { size -= 1 }
+    week.begin_tomorrow()
+  }
+
+  expect week.weekday() == 4 and week.finished_days().size == 5
+}
+
 test "a day that's under way can't be skipped, and isn't reported" {
   var week = Week(3, 1)
   week.step()
@@ -43,7 +64,7 @@ test "a day that's under way can't be skipped, and isn't reported" {
 
 test "two days of one size have different scripts" {
   var week = Week(2, 1)
-  finish_today(edit week, false)
+  finish_today(edit week, largest_group)
   week.begin_tomorrow()
   expect week.today.script != week.earlier_days[0].script
 }
