@@ -130,11 +130,7 @@ pub fn Day.was_kept_current(self) -> Bool {
     }
   }
 
-  proof counts_complement(
-    @answers,
-    answer => not is_right(@script, answer),
-    answer => answer.verdict == :right,
-  )
+  proof wrong_answers_add_up(self)
   proof two_count_twice(@answers, answer => not is_right(@script, answer))
   @is_over() and @answers.size - @count(:right) <= 1
 }
@@ -152,9 +148,26 @@ spec fn was_missed(day: Day, at: Int) -> Bool {
     and not any answer in day.answers { answer.at == at and is_right(day.script, answer) }
 }
 
-proof fn counts_complement(answers: [Answer], f: fn(Answer) -> Bool, g: fn(Answer) -> Bool) {
-  require every answer in answers { f(answer) != g(answer) }
-  claim answers.count(f) + answers.count(g) == answers.size
+pub proof fn wrong_answers_add_up(day: Day) {
+  spec wrong = day.answers.count(answer => not is_right(day.script, answer))
+  claim wrong == day.answers.size - day.count(:right)
+  claim wrong == day.count(:outdated) + day.count(:borrowed) + day.count(:invented)
+
+  count_same(
+    day.answers,
+    answer => not is_right(day.script, answer),
+    answer => answer.verdict != :right,
+  )
+  each_has_one_verdict(day.answers)
+}
+
+proof fn each_has_one_verdict(answers: [Answer]) {
+  spec wrong = answers.count(answer => answer.verdict != :right)
+  claim wrong == answers.size - answers.count(answer => answer.verdict == :right)
+  claim wrong
+    == answers.count(answer => answer.verdict == :outdated)
+      + answers.count(answer => answer.verdict == :borrowed)
+      + answers.count(answer => answer.verdict == :invented)
 }
 
 proof fn two_count_twice(answers: [Answer], f: fn(Answer) -> Bool) {

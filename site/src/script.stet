@@ -51,7 +51,10 @@ pub fn Script.announce(edit self, announcement: Announcement) -> Bool {
   spec is_late = announcement is :takeover(_, _) and old @latest().cue is :ask(_)
   claim result == (old @latest().board.allows(announcement) and not is_late)
   claim if not result { identical(self, old self) }
-  claim if result { @beats == old @beats + [@latest()] and @latest().cue == :announce(announcement) }
+  claim if result {
+    @beats == old @beats + [@latest()] and @latest().cue == :announce(announcement)
+  }
+
   claim @question_count() == old @question_count()
 
   if not @latest().board.allows(announcement) { return false }
@@ -64,7 +67,10 @@ pub fn Script.announce(edit self, announcement: Announcement) -> Bool {
 pub fn Script.ask(edit self, flight: Flight) -> Bool {
   claim result == old @latest().board.has_empty_previous_gate(flight)
   claim if not result { identical(self, old self) }
-  claim if result { @beats == old @beats + [@latest()] and @latest().cue == :ask(flight) }
+  claim if result {
+    @beats == old @beats + [@latest()] and @latest().cue == :ask(flight)
+  }
+
   claim @question_count() == old @question_count() + Int(result)
 
   if not @latest().board.has_empty_previous_gate(flight) { return false }

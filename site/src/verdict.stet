@@ -39,6 +39,9 @@ pub fn judge(board: Board, flight: Flight, chosen: Gate) -> Verdict {
 
 // How many of the gates would get this verdict.
 pub fn count_gates(board: Board, flight: Flight, verdict: Verdict) -> Int {
+  require flight < board.tracks.size
+  claim result == range_list(0, 12).count(gate => judge(board, flight, gate) == verdict)
+
   var count = 0
   for gate in 0..gate_count {
     if judge(board, flight, gate) == verdict { count += 1 }
