@@ -42,6 +42,35 @@ test "two tabs that play at once keep the better record and their own paces" {
   expect second.tab.texts(css(".record")) == ["Your record at this pace: 4 flights"]
 }
 
+test "a record that another tab set unnoticed doesn't go down" {
+  var player = new_player(size: 3)
+  player.tab.store(:local, "records", `[{"pace":"sprint","flights":6}]`, is_heard: false)
+  player.play_day(good_day)
+  player.tab.reload()
+  expect player.tab.texts(css(".record")) == ["Your record at this pace: 6 flights"]
+}
+
+test "a new record leaves the other paces' alone" {
+  var player = new_player(size: 3)
+  player.tab.store(
+    :local,
+    "records",
+    `[{"pace":"stroll","flights":7},{"pace":"sprint","flights":2}]`,
+  )
+  player.play_day(good_day)
+  player.tab.reload()
+  expect player.tab.texts(css(".record")) == ["Your record at this pace: 3 flights"]
+  player.tab.click("Stroll")
+  expect player.tab.texts(css(".record")) == ["Your record at this pace: 7 flights"]
+}
+
+test "if a pace has been saved twice, its record is the better one" {
+  tab = open_blank_tab()
+  tab.store(:local, "records", `[{"pace":"brisk","flights":2},{"pace":"brisk","flights":5}]`)
+  tab.visit("/")
+  expect tab.texts(css(".record")) == ["Your record at this pace: 5 flights"]
+}
+
 test "saved settings that make no sense are ignored" {
   tab = open_blank_tab()
   tab.store(:local, "settings", `{"first_size": 40}`)

@@ -82,7 +82,7 @@ pub fn dismiss_opening() {
 
 pub fn direct_to(gate: Gate) {
   if @week.direct_to(gate) is none { return }
-  if @week.today.was_kept_current() { records.note_kept(@pace, @week.today.group_size()) }
+  records.note_day(@pace, @week.today)
 }
 
 pub fn pause() { @is_paused = true }
