@@ -1,140 +1,106 @@
-// The week that's being played, and the clock that moves it along.
+// The game that's being played, and the clock that moves it along.
 import ./board { Gate }
 import ./cast { group_for }
 import ./day { Answer }
+import ./game { Game }
 import ./records
-import ./settings { Pace }
+import ./settings
 import ./sound
-import ./week { Week }
 
-// A double click on the button before mustn't dismiss the opening board unread.
-const shortest_opening = 1s
-
-pub const walking_time = 1200ms
-const time_to_read_praise = 1300ms
-const time_to_read_mistake = 3500ms
-
-pub type Screen = welcome | playing | report
-
-pub var screen = Screen.welcome
+var current = Game()
 
 // The seed is drawn ahead, so that the first screen can show Monday's group.
 pub var next_seed = new_seed()
-pub var week = Week(3, 0)
-
-// A week keeps its own pace, even if the setting is changed in another tab.
-pub var pace = Pace.brisk
 
 // The record at this pace when the week began.
 pub var record_to_beat: Size? = none
 
-// Whether the opening board has been up for long enough, or the traveler has reached their gate.
-pub var has_settled = false
-
-// Whether the day's last outcome has given way to its summary.
-pub var is_evening = false
-
-pub var is_paused = false
-
-// Whether this scene is showing again after a pause. Someone who took a repeated swap for a new one
-// would undo it.
-pub var is_repeat = false
-
-pub live scene = @week.today.scene()
+pub live screen = @current.screen
+pub live week = @current.week
+pub live pace = @current.pace
+pub live has_settled = @current.has_settled
+pub live is_evening = @current.is_evening
+pub live is_paused = @current.is_paused
+pub live is_repeat = @current.is_repeat
+pub live scene = @current.scene()
 pub live answer: Answer? = if @scene is :outcome(given) and not @is_evening { given } else { none }
 pub live group = group_for(@week.seed, @week.weekday(), @week.today.group_size())
 
 fn new_seed() -> Int { Random.below(1_000_000_000) }
 
 pub fn start_week() {
-  @week = Week(settings.first_size, @next_seed)
+  @current.start_week(settings.first_size, @next_seed, settings.pace)
   @next_seed = new_seed()
-  @pace = settings.pace
   @record_to_beat = records.best_at(@pace)
-  begin_day()
 }
 
-pub fn start_tomorrow() {
-  if not @is_evening { return }
-  @week.begin_tomorrow()
-  begin_day()
-}
+pub fn start_tomorrow() { @current.start_tomorrow() }
 
-fn begin_day() {
-  @has_settled = false
-  @is_evening = false
-  @is_paused = false
-  @screen = :playing
-}
+pub fn show_report() { @current.show_report() }
 
-// A day that's cut short isn't reported, since it doesn't show whether its group was kept current.
-pub fn show_report() {
-  @screen = if @week.finished_days().is_empty() { :welcome } else { :report }
-}
-
-pub fn go_home() { @screen = :welcome }
+pub fn go_home() { @current.go_home() }
 
 pub fn dismiss_opening() {
-  if @scene != :opening or not @has_settled { return }
   sound.wake()
-  go_on()
+  @current.dismiss_opening()
 }
 
 pub fn direct_to(gate: Gate) {
-  if @week.direct_to(gate) is none { return }
-  records.note_day(@pace, @week.today)
+  if @current.direct_to(gate) { records.note_day(@pace, @week.today) }
 }
 
-pub fn pause() { @is_paused = true }
+pub fn pause() { @current.pause() }
 
-pub fn resume() {
-  @is_paused = false
-  @is_repeat = true
-}
+pub fn resume() { @current.resume() }
 
-// Only an announcement or an outcome goes by without the player, so the rest need no pause.
 task pause_when_away {
   run while @screen == :playing
 
   loop {
     await Window.wait_for(["visibilitychange", "blur"])
-    if @scene is :announcement(_) or @answer is not none { pause() }
+    @current.note_absence()
   }
-}
-
-fn go_on() {
-  @is_repeat = false
-  @has_settled = false
-  if @week.today.is_over() { @is_evening = true } else { @week.step() }
 }
 
 // After a pause this starts over, so an interrupted announcement gets its whole time again.
 task play_scene {
-  run while @screen == :playing and not @is_evening and not @is_paused
-  restart on @scene, @week.today.at
+  restart on @current.current_showing()
+
+  if @current.is_in_view() and not @is_evening { await play_showing() }
+}
+
+fn play_showing() {
+  // It notes the showing, waits for a frame, lets the time pass, and only then tells the game.
+  claim before Game.current_showing(_) { Window.next_frame never called }
+  claim before let_pass(_) { Window.next_frame returned _ }
+  claim before Game.note_shown(_, showing, time) {
+    last Game.current_showing returned showing and last let_pass(time) returned _
+  }
+
+  showing = @current.current_showing()
 
   // A scene's time only starts once the browser is drawing it.
   _ = await Window.next_frame()
   match @scene {
-    :opening => {
-      await sleep(shortest_opening)
-      @has_settled = true
-    }
-    :announcement(_) => {
-      sound.ring(:announcement)
-      await sleep(@pace.time)
-      go_on()
-    }
+    :opening => {}
+    :announcement(_) => sound.ring(:announcement)
     :question(_) => sound.ring(:question)
     :outcome(given) => {
       if not @has_settled {
-        await sleep(walking_time)
-        @has_settled = true
+        await wait_out(showing)
         sound.ring(if given.verdict == :right { :right } else { :wrong })
       }
-
-      await sleep(if given.verdict == :right { time_to_read_praise } else { time_to_read_mistake })
-      go_on()
     }
   }
+
+  await wait_out(showing)
 }
+
+fn wait_out(showing: Int) {
+  time = @current.time_needed() else return
+  await let_pass(time)
+  @current.note_shown(showing, time)
+}
+
+// A claim can't name `sleep` itself.
+fn let_pass(time: Duration) { await sleep(time) }

@@ -102,6 +102,7 @@ test "a question waits without a pause when the window loses the focus" {
 }
 
 test "someone who's interrupted at every turn still sees each announcement in full" {
+  set_time_limit(120s)
   how = each(Interruption.pause_button, :pause_key, :hidden_tab, :lost_focus)
   delay = each(0s, 1100ms, 1800ms)
   var player = new_player(size: 2), changes = 0

@@ -4,6 +4,7 @@ import ./board { Flight, Gate, gate_count, gate_name, gates_per_side }
 import ./cast { Traveler }
 import ./day { Answer }
 import ./figure { Figure, Mood }
+import ./game { walking_time }
 import ./keys
 import ./scenery { Plane, Seating }
 import ./session
@@ -99,7 +100,7 @@ view Walker(flight: Flight, traveler: Traveler) {
     class.far={@goal is some(gate) and gate < gates_per_side}
     style.--place={flight}
     style.--column={(@goal else 0) % gates_per_side}
-    style.transition-duration="{session.walking_time.ms()}ms"
+    style.transition-duration="{walking_time.ms()}ms"
   >
     if @is_asking { <span class="bubble" aria-hidden="true">"Which gate?"</span> }
     <Figure
