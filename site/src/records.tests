@@ -38,6 +38,7 @@ test "two tabs that play at once keep the better record and their own paces" {
   first.play_day(good_day)
   first.end_week()
   expect first.tab.texts(css(".stub dd"))[2] == "Sprint"
+  expect second.tab.count(css(".record")) == 0
   second.tab.click("Sprint")
   expect second.tab.texts(css(".record")) == ["Your record at this pace: 4 flights"]
 }

@@ -78,6 +78,35 @@ test "a player who mixes up the flights is told so" {
   ]
 }
 
+test "a player who makes gates up is told so, in a group where few are empty" {
+  tab = report_on_one_day(List.filled(8, Pick.made_up), size: 8).tab
+  expect tab.texts(css(".diagnosis"))[0]
+    .starts_with("No, you lose the gate altogether. Inventions were 8 of your 8 wrong answers")
+  expect tab.texts(css(".count")) == ["0", "0", "8"]
+  tab.click("Copy my result")
+  expect (tab.copied() else "").lines()[1] == "I kept no group current (Sprint)."
+}
+
+// The report's heading after these days, each of which is kept or lost.
+fn heading_after(size: Int, good_days: [Bool]) -> List<Text> {
+  var player = new_player(size: size)
+  for is_good in good_days {
+    player.play_day(List.filled(4, if is_good { Pick.right } else { Pick.previous }))
+    player.leave_evening()
+  }
+
+  player.end_week()
+  player.tab.texts(css("h1"))
+}
+
+test "only losing a group as large as the best shows the player's limit" {
+  // The groups are 2, 2 and 3.
+  expect heading_after(2, [false, true, true]) == ["You can keep at least 3 flights current"]
+
+  // They're 3, 2 and 3.
+  expect heading_after(3, [false, true, true]) == ["You can keep 3 flights current"]
+}
+
 test "a day that's cut short is left out, and another week starts afresh" {
   var player = new_player()
   player.play_day([:right, :right, :right, :previous])

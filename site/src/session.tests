@@ -1,5 +1,5 @@
-import test_tabs { css, role, wait }
-import ./player { Player, new_player }
+import test_tabs { becomes_true, css, role, wait }
+import ./player { Pick, Player, new_player }
 
 with test_tabs
 
@@ -57,7 +57,7 @@ test "a question waits in a hidden tab without a pause" {
 
 type Interruption = pause_button | pause_key | hidden_tab | lost_focus
 
-// Goes away for a minute, and comes back to a game that has to be paused.
+// Goes away for twice as long as any scene lasts, and comes back to a game that has to be paused.
 fn interrupt(player: Player, how: Interruption) {
   tab = player.tab
   match how {
@@ -67,7 +67,7 @@ fn interrupt(player: Player, how: Interruption) {
     :lost_focus => leave_window(player)
   }
 
-  wait(1m)
+  wait(10s)
   if how == :hidden_tab { tab.show() }
   expect tab.is_visible(role(:dialog))
   tab.click("Resume")
@@ -104,15 +104,15 @@ test "a question waits without a pause when the window loses the focus" {
 test "someone who's interrupted at every turn still sees each announcement in full" {
   set_time_limit(120s)
   how = each(Interruption.pause_button, :pause_key, :hidden_tab, :lost_focus)
-  delay = each(0s, 1100ms, 1800ms)
+  delays = [0s, 1100ms, 1800ms]
   var player = new_player(size: 2), changes = 0
   player.begin_day()
-  for _ in 0..4 {
+  for question in 0..4 {
     while player.heading().starts_with("Change") {
       changes += 1
       (heading, sentence) = (player.heading(), player.sentence())
       expect heading.starts_with("Change {changes} ") and not heading.ends_with("again")
-      wait(delay)
+      wait(delays[changes % 3])
       interrupt(player, how)
       wait(1900ms)
       expect player.heading() == "{heading} Same one again" and player.sentence() == sentence
@@ -121,7 +121,7 @@ test "someone who's interrupted at every turn still sees each announcement in fu
 
     city = player.await_question()
     player.tab.click("Gate {player.gate_of(city)}")
-    wait(delay)
+    wait(delays[question % 3])
     interrupt(player, how)
     wait(1250ms)
     expect player.tab.texts(css(".sign strong")) == ["Right"]
@@ -129,6 +129,27 @@ test "someone who's interrupted at every turn still sees each announcement in fu
   }
 
   expect player.tab.is_visible("4 of 4 right")
+}
+
+test "the opening board stays for a second at least" {
+  tab = new_player().tab
+  wait(900ms)
+  expect tab.is_disabled("Got them")
+  wait(200ms)
+  expect tab.is_enabled("Got them")
+}
+
+test "a verdict stays long enough to read, and longer if it names the right gate for a wrong one" {
+  (pick, time) = each((Pick.right, 1300ms), (Pick.previous, 3500ms))
+  var player = new_player()
+  player.begin_day()
+  city = player.await_question()
+  player.tab.click("Gate {player.gate_for(city, pick)}")
+  expect becomes_true(2s, () => player.tab.count(css(".sign strong")) == 1)
+  wait(time - 200ms)
+  expect player.tab.count(css(".sign strong")) == 1
+  wait(300ms)
+  expect player.heading().starts_with("Change ")
 }
 
 test "a gate can be typed, but not while the game is paused" {
