@@ -56,10 +56,16 @@ pub fn resume() { @current.resume() }
 task pause_when_away {
   run while @screen == :playing
 
-  loop {
-    await Window.wait_for(["visibilitychange", "blur"])
-    @current.note_absence()
-  }
+  loop { await watch_for_absence() }
+}
+
+fn watch_for_absence() {
+  // A test's tab loses the focus whenever it's hidden, so no test would miss the first of these.
+  claim before Window.wait_for(events) { events.has("visibilitychange") and events.has("blur") }
+  claim after Window.wait_for(_) returned _ { Game.note_absence called }
+
+  await Window.wait_for(["visibilitychange", "blur"])
+  @current.note_absence()
 }
 
 // After a pause this starts over, so an interrupted announcement gets its whole time again.
