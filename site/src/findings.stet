@@ -83,8 +83,6 @@ fn blind_chances(days: [Day], verdict: Verdict) -> List<F64> {
     invariant every chance in chances { chance >= 0.0 }
 
     for answer in day.answers {
-      invariant every chance in chances { chance >= 0.0 }
-
       if answer.verdict == :right { continue }
       gates = count_gates(day.board_at(answer), answer.flight, verdict)
       chances.push(F64(gates) / F64(wrong_gate_count))

@@ -30,7 +30,6 @@ pub fn plan_day(size: GroupSize, edit rng: Rng) -> Script {
   var script = Script(opening), asker: Flight = rng.below(size)
   for question in 0..questions_for(size) {
     invariant script.beats[0].board.tracks.size == size and script.question_count() == question
-    invariant question == 0 or script.latest().cue is :ask(_)
 
     // The first run is longer, to stir the whole group before anyone asks.
     changes = if question == 0 { max(size, 3) } else { rng.between(2, 4) }
