@@ -20,6 +20,7 @@ The report gives the largest group that you kept current, sorts your wrong answe
 ## Where the brief was silent
 
 - An **outdated gate** is any empty gate that the flight had earlier that day. **Someone else's** is another flight's current gate, even if this flight had it several moves ago. An **invention** is an empty gate that this flight never had, even if another flight once did.
+- A gate has **just** been left only until the next announcement or question.
 - Only a flight that has moved is asked about, so each question has an old answer to resist.
 - There are usually more gates to invent than old ones to remember, so counts alone would mislead. The report only calls a kind of mistake a habit if you made three or more mistakes, and that kind is at least two standard deviations above blind guessing at those same questions. This is a game, and not a clinical test.
 - The right gate is shown after each answer. Whose gate you chose is kept for the report.
@@ -28,21 +29,39 @@ The report gives the largest group that you kept current, sorts your wrong answe
 
 ## The rules, and how they're checked
 
-These are proved, for every day that could be played:
+### Proved
+
+These hold for every week that could be played. They don't say that the code never panics.
 
 - **Each flight has exactly one current gate, and no two share one** (board.stet).
-- **Every answer follows from the announcements.** After the opening board, only an announcement changes a gate, and just as it says (script.stet). A day goes through its script without skipping anything, waits at each question, and judges one answer to it by the gates as they then stand (day.stet). That the screen draws each announcement correctly, and for long enough, is only tested.
+- **Every answer follows from the announcements.** After the opening board, only an announcement changes a gate, and just as it says. A takeover comes straight after the announcement that emptied its gate, never after a question (script.stet). A day skips nothing. Each question that it has passed has exactly one answer, which is judged by the gates as they then stood and never changes (day.stet).
+- **No announcement goes by unshown** (game.stet). A week stands still while it's paused or another screen is up, unless a new week replaces it. No click or key moves past an announcement. It ends when the pace's whole time has passed without a pause, and after a pause it's marked as a repeat. Once the tab is hidden or the window loses the focus, no timer moves the week on until the player acts. The page starts an announcement's time only after the browser has given it a frame (session.stet), and nothing else can tell the game that time has passed (app.stet).
 - **A question is only about a flight whose previous gate is nobody's current gate** (script.stet).
 - Each answer gets the verdict that's defined above, so at a question, the previous gate always counts as outdated (verdict.stet).
-- The number of flights that you can keep current is the largest among the days that count as kept (findings.stet). Which days count is only tested.
+- A day counts as kept just when all its questions have been answered, and at most one with a wrong gate (day.stet). It has as many questions as travelers, but four at least, and ends on one (planner.stet, week.stet).
+- Monday's group has the size that was asked for. Each later one is one larger after a kept day and otherwise one smaller, from 2 to 8. The next day can begin just when today is over and isn't the fifth, and earlier days never change (week.stet).
+- The three kinds of mistake add up to the answers with a wrong gate. The number of flights that you can keep current is the largest among the kept days. A habit is only named after three or more wrong answers, and is never a kind of mistake that you didn't make (findings.stet).
+- A kept day raises the record for its own pace to its group's size, if that's larger. No other day changes a record, and none goes down (record_book.stet).
 
-The rest is only tested:
+### Where the proofs stop
 
-- That the planner always fills a day, uses all three kinds of announcement, spreads its questions over the group, and hardly ever asks about the flight that has only just moved.
-- The group's size from day to day, the report's counts, and the comparison with luck.
-- The page. Its tests use a player that reads only the sign, and shares no code with the game. It gets a whole week right, and the report, chart and table are compared with what it heard and answered. Other tests cover pauses, hidden tabs, keys, records and small screens.
+- **At the screen.** No claim says what's drawn. That the sign shows the game's announcement, and that the report shows the findings for the finished days, is only tested.
+- **At the browser.** It's trusted to report a hidden tab or a lost focus, and to keep time. That the page keeps listening for those, starts a timer for each scene, and waits as long as it says (`let_pass`), is only tested. The claims in session.stet and app.stet also assume Stet's model of a page, which is experimental. A window that's covered but still has the focus isn't noticed.
+- **At storage.** That a record is saved, with the week's own pace, and read back is only tested. Records that can't be read count as none, and one can be lost if two tabs save within a few milliseconds.
 
-No test listens to the chimes, or checks the pause when the window loses the focus. The page hasn't been tried with a screen reader.
+### Checked as it runs
+
+The planner panics if the script refuses an announcement that it has proposed, or its last-resort question. So a fault there could stop a day from starting, but couldn't make it unfair.
+
+### Only tested
+
+- That the planner never panics, uses all three kinds of announcement, spreads its questions over the group, and hardly ever asks about the flight that has only just moved.
+- That a week can always be finished, whatever was pressed before.
+- How long each pace is, and how long the opening board and a verdict stay.
+- The comparison with luck, and when the report says "at least".
+- The page. Its tests use a player that reads only the sign, and shares no code with the game. It gets a whole week right, and the report, chart and table are compared with what it heard and answered. It also gets a day right when every announcement and verdict is interrupted, by the pause button, the P key, a hidden tab or a lost focus. Other tests cover keys, records and small screens.
+
+No test listens to the chimes. The page hasn't been tried with a screen reader.
 
 ## The code
 
@@ -50,7 +69,7 @@ It's in site/src. Most views have a .css file beside them.
 
 | Files | What they have |
 |-|-|
-| board, verdict, script, planner, day, week, findings, cast | The rules, with no vars or views |
+| board, verdict, script, planner, day, week, game, findings, record_book, cast | The rules, with no vars or views |
 | session, settings, records, keys, sound | The state, the clock and the input |
 | app, welcome, play, sign, terminal, report, replay, routes, share | The screens |
 | figure, scenery, flaps, notice, marks, wording | Drawings and sentences that they share |
