@@ -68,6 +68,14 @@ test "the largest group fits each screen without scrolling" {
   expect_sign_to_fit(player, height)
 }
 
+test "a day can be begun in a window that's wide and short" {
+  var player = new_player(size: 8)
+  player.tab.resize(1920, 540)
+  expect_sign_to_fit(player, 540)
+  player.begin_day()
+  expect player.heading().starts_with("Change 1 ")
+}
+
 test "the first screen and the report fit a phone" {
   set_time_limit(120s)
   var player = new_player()
