@@ -1,6 +1,7 @@
 /* The height is fixed, so that the gates below never move under the pointer. In a window that's too
    short it sticks, so that no announcement is scrolled out of sight. */
 .sign {
+  container-type: inline-size;
   position: sticky;
   z-index: 5;
   top: 0;
@@ -66,15 +67,16 @@ footer button { padding-inline: 1.25rem; font-size: 1rem; font-weight: 700; }
 
 @keyframes run-out { to { scale: 0 1; } }
 
+/* Here the tiles are sized by the sign and not by the window, since it may have only half of that. */
 @media (max-width: 40rem), (max-height: 34rem) {
   .sign { height: 14rem; padding: 0.7rem 0.4rem 0.8rem; }
-  .headline { font-size: min(1.9rem, 8vw); }
+  .headline { font-size: min(1.9rem, 9cqw); }
   .summary .row { font-size: 1.1rem; }
   .sentence { font-size: 1.05rem; }
   footer p { font-size: 0.85rem; }
   .departures { font-size: 1.15rem; gap: 0.15em 1em; }
   .departures:not(.crowded) { max-width: 12em; }
-  .departures.crowded { font-size: min(3.7vw, 1.1rem); gap: 0.35em 1.1em; }
+  .departures.crowded { font-size: min(4.1cqw, 1.1rem); gap: 0.35em 1.1em; }
 }
 
 @media (pointer: coarse) {
@@ -83,5 +85,4 @@ footer button { padding-inline: 1.25rem; font-size: 1rem; font-weight: 700; }
 
 @media (max-height: 34rem) and (min-width: 36rem) {
   .sign { height: 100%; }
-  .departures.crowded { font-size: 1.8vw; }
 }
