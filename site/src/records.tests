@@ -43,6 +43,15 @@ test "two tabs that play at once keep the better record and their own paces" {
   expect second.tab.texts(css(".record")) == ["Your record at this pace: 4 flights"]
 }
 
+test "a week isn't called a record once another tab has done better" {
+  open_blank_tab().store(:local, "records", `[{"pace":"sprint","flights":2}]`)
+  var first = new_player(size: 3), second = new_player(size: 4)
+  second.play_day(good_day)
+  first.play_day(good_day)
+  first.end_week()
+  expect first.tab.texts(css(".stamp")) == ["Your record is 4"]
+}
+
 test "a record that another tab set unnoticed doesn't go down" {
   var player = new_player(size: 3)
   player.tab.store(:local, "records", `[{"pace":"sprint","flights":6}]`, is_heard: false)
