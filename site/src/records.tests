@@ -1,4 +1,4 @@
-import test_tabs { css, open_blank_tab }
+import test_tabs { BrowserTab, css, open_blank_tab }
 import ./player { Pick, new_player }
 
 with test_tabs
@@ -50,6 +50,28 @@ test "a week isn't called a record once another tab has done better" {
   first.play_day(good_day)
   first.end_week()
   expect first.tab.texts(css(".stamp")) == ["Your record is 4"]
+}
+
+fn store_record(tab: BrowserTab, flights: Int) {
+  tab.store(:local, "records", `[{"pace":"sprint","flights":` + "{flights}}]")
+}
+
+test "the report and the first screen agree on the record, whenever another tab has set it" {
+  (earlier, others) = each((2, 2), (2, 3), (2, 4), (3, 5), (4, 5))
+  is_after_report = each(false, true)
+  store_record(open_blank_tab(), earlier)
+  var player = new_player(size: 3)
+  if not is_after_report { store_record(player.tab, others) }
+  player.play_day(good_day)
+  player.end_week()
+  if is_after_report and others > 3 { store_record(player.tab, others) }
+
+  [stamp] = player.tab.texts(css(".stamp")) else panic("there's a record to compare with")
+  is_new = stamp.starts_with("New record")
+  expect is_new == (others <= 3) and player.tab.count(css(".beaten")) == Int(is_new)
+  named = if is_new { "3" } else { stamp.replace("Your record is ", "") }
+  player.tab.click("Play another week")
+  expect player.tab.texts(css(".record")) == ["Your record at this pace: {named} flights"]
 }
 
 test "a record that another tab set unnoticed doesn't go down" {
