@@ -5,6 +5,7 @@ import ./day { Day }
 import ./figure { Figure, Portrait }
 import ./findings
 import ./marks { Mark, Marks }
+import ./records
 import ./replay { Replay }
 import ./session
 import ./share { ShareButton }
@@ -23,6 +24,13 @@ pub view Report() {
   </div>
 }
 
+// The saved record counts this week too. If it's larger than the week's best, another week set it,
+// perhaps in another tab since this one began.
+fn record_to_beat(capacity: Size) -> Size? {
+  saved = records.best_at(session.pace)
+  if saved is some(best) and best > capacity { saved } else { session.record_at_start }
+}
+
 view BoardingPass(days: List<Day>) {
   live capacity = findings.capacity(days)
 
@@ -31,7 +39,7 @@ view BoardingPass(days: List<Day>) {
       <p class="eyebrow">"Your report"</p>
       <h1 id="report" tabindex="-1" autofocus>{wording.capacity(days)}</h1>
       <p>{wording.capacity_detail(days)}</p>
-      if @capacity is some(size) and session.record_to_beat is some(record) {
+      if @capacity is some(size) and record_to_beat(size) is some(record) {
         <p class="stamp" class.beaten={size > record}>
           if size > record { "New record, up from {record}" } else { "Your record is {record}" }
         </p>

@@ -13,7 +13,7 @@ var current = Game()
 pub var next_seed = new_seed()
 
 // The record at this pace when the week began.
-pub var record_to_beat: Size? = none
+pub var record_at_start: Size? = none
 
 pub live screen = @current.screen
 pub live week = @current.week
@@ -31,7 +31,7 @@ fn new_seed() -> Int { Random.below(1_000_000_000) }
 pub fn start_week() {
   @current.start_week(settings.first_size, @next_seed, settings.pace)
   @next_seed = new_seed()
-  @record_to_beat = records.best_at(@pace)
+  @record_at_start = records.best_at(@pace)
 }
 
 pub fn start_tomorrow() { @current.start_tomorrow() }
