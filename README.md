@@ -35,7 +35,8 @@ These hold for every week that could be played. They don't say that the code nev
 
 - **Each flight has exactly one current gate, and no two share one** (board.stet).
 - **Every answer follows from the announcements.** After the opening board, only an announcement changes a gate, and just as it says. A takeover comes straight after the announcement that emptied its gate, never after a question (script.stet). A day skips nothing. Each question that it has passed has exactly one answer, which is judged by the gates as they then stood and never changes (day.stet).
-- **No announcement goes by unshown** (game.stet). A week stands still while it's paused or another screen is up, unless a new week replaces it. No click or key moves past an announcement. It ends when the pace's whole time has passed without a pause, and after a pause it's marked as a repeat. Once the tab is hidden or the window loses the focus, no timer moves the week on until the player acts. The page starts an announcement's time only after the browser has given it a frame (session.stet), and nothing else can tell the game that time has passed (app.stet).
+- **No announcement goes by unshown** (game.stet). A week stands still while it's paused or another screen is up, unless a new week replaces it. No click or key moves past an announcement. It ends when the pace's whole time has passed without a pause, and after a pause it's marked as a repeat. Once the tab is hidden or the window loses the focus, no time that passes moves the week on until the player's next move. The page starts an announcement's time only after the browser has given it a frame (session.stet), and nothing else can tell the game that time has passed (app.stet).
+- **Each of the player's moves comes only from its own control** (app.stet): starting a week, dismissing the opening board, choosing a gate, going on to the next day and resuming. Only resuming or a new week ends a pause (game.stet).
 - **A question is only about a flight whose previous gate is nobody's current gate** (script.stet).
 - Each answer gets the verdict that's defined above, so at a question, the previous gate always counts as outdated (verdict.stet).
 - A day counts as kept just when all its questions have been answered, and at most one with a wrong gate (day.stet). It has as many questions as travelers, but four at least, and ends on one (planner.stet, week.stet).
@@ -45,7 +46,7 @@ These hold for every week that could be played. They don't say that the code nev
 
 ### Where the proofs stop
 
-- **At the screen.** No claim says what's drawn. That the sign shows the game's announcement, and that the report shows the findings for the finished days, is only tested.
+- **At the screen.** No claim says what's drawn. That the sign shows the game's announcement, and that the report shows the findings for the finished days, is only tested. So is that each control waits for a click or a key, and passes on the gate that was chosen.
 - **At the browser.** It's trusted to report a hidden tab or a lost focus, and to keep time. That the page keeps listening for those, starts a timer for each scene, and waits as long as it says (`let_pass`), is only tested. The claims in session.stet and app.stet also assume Stet's model of a page, which is experimental. A window that's covered but still has the focus isn't noticed.
 - **At storage.** That a record is saved, with the week's own pace, and read back is only tested. Records that can't be read count as none, and one can be lost if two tabs save within a few milliseconds.
 

@@ -3,10 +3,19 @@ import ./keys
 import ./play { Play }
 import ./report { Report }
 import ./session
+import ./sign
+import ./terminal
 import ./welcome { Welcome }
 
 // No handler or task can go round the claims on these functions.
 claim never uses Game.note_shown except [session.play_showing]
+
+// No timer acts for the player. Each of their moves comes only from the control that's for it.
+claim never uses Game.start_week except [welcome.Choices]
+claim never uses Game.dismiss_opening except [sign.Departures]
+claim never uses Game.direct_to except [terminal.GateButton, keys.press]
+claim never uses Game.start_tomorrow except [sign.Evening]
+claim never uses Game.resume except [play.PauseDialog]
 
 task scroll_to_top {
   restart on session.screen

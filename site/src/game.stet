@@ -41,6 +41,13 @@ pub type Game {
   claim every pub method except [start_week] {
     if old @is_paused or old @screen != :playing { @week == old @week }
   }
+  // It stays that way until the player resumes it, or starts another.
+  claim every pub method except [start_week, resume] {
+    if old @is_paused { @is_paused }
+  }
+  claim every pub method except [start_week] {
+    if old @screen != :playing { @screen != :playing }
+  }
   // Only its time running out ends an announcement. No click or key does.
   claim every pub method except [start_week, note_shown] {
     if old @scene() is :announcement(_) { @week == old @week }
