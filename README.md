@@ -9,6 +9,16 @@ It's written in Stet, whose pages are experimental, and it has only been tried i
     stet prove
     stet release        # writes the site to site/dist
 
+## Questions for the owner
+
+The brief doesn't settle these. The first needs an answer before a release.
+
+1. **Should the report's number of flights be stricter?** It's the largest group that was kept for a day. But a day forgives one wrong answer, and the same traveler can ask again, so a day of 8 flights asks about 5.6 of them on average. A simulated player who tracks exactly 3 flights, and guesses the rest, is told 3 in 4% of weeks, 4 in 50%, and 5 or more in 46%. Counting only flawless days would give 3 about half the time. If everyone also asked in turn, it would be about 80%, but a flight could be forgotten once it had asked. Both are harder on someone who makes an odd slip.
+2. **Should a week survive a reload?** A reload or Back loses the week and its report without warning, and only the records stay. The page could ask before it's left, or save the finished days.
+3. **Is a flight's older gate "someone else's" once another flight has it?** It is now, since only the previous gate has to be empty at a question. For simulated players whose mistakes were all old gates, that put 9% to 29% of them in the wrong column, though over 97% were still told that old answers trip them. Questions could instead wait until all of a flight's old gates are empty, which would leave fewer to choose from.
+4. **Is it enough to pause for a hidden tab or a lost focus?** Announcements go by behind a window that covers the game without taking the focus, unless the browser calls the tab hidden. A button to see the last one again would cover that, and make the game easier.
+5. **Does it matter that a record can be lost** if two tabs save within a few milliseconds? Saving each pace and size under its own key would prevent it, and means converting the saved records.
+
 ## How to play
 
 Learn the day's departures, and then watch the sign. Each announcement sends one flight to a **new gate**, **swaps** two, or has one **take over** the gate that another just left. When a traveler asks the way, click their gate, or type its letter and number. P or Escape pauses.
@@ -56,10 +66,11 @@ The planner panics if the script refuses an announcement that it has proposed, o
 
 ### Only tested
 
-- That the planner never panics, uses all three kinds of announcement, spreads its questions over the group, and hardly ever asks about the flight that has only just moved.
+- That the planner never panics, uses all three kinds of announcement, asks about each flight as often over many days, and hardly ever asks about the flight that has only just moved.
 - That a week can always be finished, whatever was pressed before.
 - How long each pace is, and how long the opening board and a verdict stay.
-- The comparison with luck, and when the report says "at least".
+- The comparison with luck, when the report says "at least", and when it calls a week a record.
+- That nothing on the sign is cut off or covered, in windows from 320 to 2560 pixels wide and at least 280 high, at the browser's usual text size.
 - The page. Its tests use a player that reads only the sign, and shares no code with the game. It gets a whole week right, and the report, chart and table are compared with what it heard and answered. It also gets a day right when every announcement and verdict is interrupted, by the pause button, the P key, a hidden tab or a lost focus. Other tests cover keys, records and small screens.
 
 No test listens to the chimes. The page hasn't been tried with a screen reader.
