@@ -58,3 +58,19 @@ test "a day can be played with every chime on" {
   expect player.tab.attribute("Sound", "aria-pressed") == "true"
   player.play_day([:right, :previous, :right, :right])
 }
+
+test "a day of five has seven questions, from all five travelers" {
+  var player = new_player(size: 5)
+  player.begin_day()
+  while not player.heading().ends_with(" is over") {
+    _ = player.answer(:right)
+    player.wait_for_next()
+  }
+
+  expect Set.of(player.answers.map(((city, _)) => city)).size == 5 and player.answers.size == 7
+  expect player.sentence() == "You kept 5 flights current. Tomorrow's group has 6."
+  player.end_week()
+  expect player.tab.texts(css("h1")) == ["You can keep at least 5 flights current"]
+  player.tab.click("Play another week")
+  expect player.tab.texts(css(".record")) == ["Your record at this pace: 5 flights"]
+}
