@@ -2,7 +2,7 @@
 // test of memory.
 import random { Rng }
 import ./board { Announcement, Board, Flight, Gate, gate_count }
-import ./script { Script }
+import ./script { Script, askers_in }
 
 pub const smallest_group = 2
 pub const largest_group = 8
@@ -15,12 +15,19 @@ const drafts_per_question = 60
 // A larger group asks more, so that a few lucky questions can't carry it.
 pub fn questions_for(size: GroupSize) -> Int { max(size, fewest_questions) }
 
-// A day with too few questions would count as kept however little the player remembered. The
-// evening follows the last answer, so a day has to end on a question.
+// A day that left a traveler out would count as kept even if the player had forgotten their flight.
+// The evening follows the last answer, so a day has to end on a question.
 pub spec fn is_full_day(script: Script, size: Int) -> Bool {
   script.beats[0].board.tracks.size == size
-    and script.question_count() == max(size, 4)
+    and script.question_count() == size + 2
+    and is_full_turn(askers_in(script.beats), size)
     and script.latest().cue is :ask(_)
+}
+
+// Everyone asks, and nobody twice running.
+spec fn is_full_turn(askers: [Flight], size: Int) -> Bool {
+  (every flight in 0..size { askers.has(flight) })
+    and every at in 1..askers.size { askers[at] != askers[at - 1] }
 }
 
 pub fn plan_day(size: GroupSize, edit rng: Rng) -> Script {

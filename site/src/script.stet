@@ -86,6 +86,11 @@ pub fn Script.cut_back_to(edit self, size: Size) {
 
 pub fn Script.question_count(self) -> Size { @beats.count(beat => beat.cue is :ask(_)) }
 
+// The flight that each question is about, in order.
+pub spec fn askers_in(beats: [Beat]) -> [Flight] {
+  beats.flat_map(beat => if beat.cue is :ask(flight) { [flight] } else { [] })
+}
+
 // Whether the cue is an announcement that sends this flight somewhere.
 pub fn Cue.moves(self, flight: Flight) -> Bool {
   match self {
