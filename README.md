@@ -23,7 +23,7 @@ The brief doesn't settle these. The first needs an answer before a release.
 
 Learn the day's departures, and then watch the sign. Each announcement sends one flight to a **new gate**, **swaps** two, or has one **take over** the gate that another just left. When a traveler asks the way, click their gate, or type its letter and number. P or Escape pauses.
 
-A week has five days. If you get at most one answer wrong, you've kept that day's group current, and tomorrow's has one more traveler. Otherwise it has one fewer. Groups run from 2 to 8.
+A week has five days, and a day has two more questions than travelers. Everyone asks at least once, in an order that's drawn afresh each day. Anyone may ask again, but never twice running. If you get at most one answer wrong, you've kept that day's group current, and tomorrow's has one more traveler. Otherwise it has one fewer. Groups run from 2 to 8.
 
 The report gives the largest group that you kept current, sorts your wrong answers, and replays each day as a chart. Your settings and your record at each pace are saved in the browser. A week in progress isn't, so a reload ends it.
 
@@ -49,7 +49,7 @@ These hold for every week that could be played. They don't say that the code nev
 - **Each of the player's moves comes only from its own control** (app.stet): starting a week, dismissing the opening board, choosing a gate, going on to the next day and resuming. Only resuming or a new week ends a pause (game.stet).
 - **A question is only about a flight whose previous gate is nobody's current gate** (script.stet).
 - Each answer gets the verdict that's defined above, so at a question, the previous gate always counts as outdated (verdict.stet).
-- A day counts as kept just when all its questions have been answered, and at most one with a wrong gate (day.stet). It has as many questions as travelers, but four at least, and ends on one (planner.stet, week.stet).
+- A day counts as kept just when all its questions have been answered, and at most one with a wrong gate (day.stet). It has two more questions than travelers, and ends on one. Every traveler asks, and none twice running (planner.stet, week.stet).
 - Monday's group has the size that was asked for. Each later one is one larger after a kept day and otherwise one smaller, from 2 to 8. The next day can begin just when today is over and isn't the fifth, and earlier days never change (week.stet).
 - The three kinds of mistake add up to the answers with a wrong gate. The number of flights that you can keep current is the largest among the kept days. A habit is only named after three or more wrong answers, and is never a kind of mistake that you didn't make (findings.stet).
 - A kept day raises the record for its own pace to its group's size, if that's larger. No other day changes a record, and none goes down (record_book.stet).
@@ -66,7 +66,7 @@ The planner panics if the script refuses an announcement that it has proposed, o
 
 ### Only tested
 
-- That the planner never panics, uses all three kinds of announcement, asks about each flight as often over many days, and hardly ever asks about the flight that has only just moved.
+- That the planner always finishes and never panics, uses all three kinds of announcement, lets any traveler ask at any turn or ask again, asks about each flight as often over many days, and hardly ever asks about the flight that has only just moved.
 - That a week can always be finished, whatever was pressed before.
 - How long each pace is, and how long the opening board and a verdict stay.
 - The comparison with luck, when the report says "at least", and when it calls a week a record.

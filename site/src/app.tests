@@ -80,7 +80,7 @@ test "the first screen and the report fit a phone" {
   set_time_limit(120s)
   var player = new_player()
   player.tab.resize(360, 640)
-  player.play_day([:right, :previous, :someone_elses, :made_up])
+  player.play_day([:right, :previous, :someone_elses, :made_up, :right])
   expect_sign_to_fit(player, 640)
   player.end_week()
   expect not player.tab.overflows_horizontally(css("html"))

@@ -9,11 +9,10 @@ pub const largest_group = 8
 
 pub type GroupSize = Int where smallest_group <= it <= largest_group
 
-const fewest_questions = 4
 const drafts_per_question = 60
 
-// A larger group asks more, so that a few lucky questions can't carry it.
-pub fn questions_for(size: GroupSize) -> Int { max(size, fewest_questions) }
+// Anyone may ask again, so a flight can't be forgotten once it has been asked about.
+const extra_questions = 2
 
 // A day that left a traveler out would count as kept even if the player had forgotten their flight.
 // The evening follows the last answer, so a day has to end on a question.
@@ -34,17 +33,40 @@ pub fn plan_day(size: GroupSize, edit rng: Rng) -> Script {
   claim is_full_day(result, size)
 
   opening = Board.opening(rng.sample(every_gate(), size)) else panic("a sample has no repeats")
-  var script = Script(opening), asker: Flight = rng.below(size)
-  for question in 0..questions_for(size) {
+  askers = draw_askers(size, edit rng)
+  var script = Script(opening)
+  for question, asker in askers {
     invariant script.beats[0].board.tracks.size == size and script.question_count() == question
+    invariant askers_in(script.beats) == askers[..question]
 
     // The first run is longer, to stir the whole group before anyone asks.
     changes = if question == 0 { max(size, 3) } else { rng.between(2, 4) }
     add_question(edit script, asker, changes, edit rng)
-    asker = another_flight(asker, size, edit rng)
   }
 
   script
+}
+
+fn draw_askers(size: GroupSize, edit rng: Rng) -> List<Flight> {
+  claim result.size == size + 2 and is_full_turn(result, size)
+
+  everyone = List.filled_by(size, flight => Flight(flight))
+  loop {
+    // The extras are drawn again too, since in a group of 2, some have no order that would do.
+    var askers = everyone + List.filled_by(extra_questions, _ => Flight(rng.below(size)))
+    rng.shuffle(edit askers)
+    if not has_repeat(askers) { return askers }
+  }
+}
+
+fn has_repeat(askers: [Flight]) -> Bool {
+  claim result == any at in 1..askers.size { askers[at] == askers[at - 1] }
+
+  for at in 1..askers.size {
+    if askers[at] == askers[at - 1] { return true }
+  }
+
+  false
 }
 
 // The asker is chosen first and the changes are drafted to suit, since choosing among whoever could
@@ -52,6 +74,7 @@ pub fn plan_day(size: GroupSize, edit rng: Rng) -> Script {
 fn add_question(edit script: Script, asker: Flight, changes: Int, edit rng: Rng) {
   claim script.beats[0] == old script.beats[0] and script.latest().cue == :ask(asker)
   claim script.question_count() == old script.question_count() + 1
+  claim askers_in(script.beats) == askers_in(old script.beats) + [asker]
 
   settled = script.beats.size
   for _ in 0..drafts_per_question {
@@ -60,6 +83,7 @@ fn add_question(edit script: Script, asker: Flight, changes: Int, edit rng: Rng)
     for _ in 0..changes {
       invariant script.beats.size >= settled and script.beats[..settled] == old script.beats
       invariant script.question_count() == old script.question_count()
+      invariant askers_in(script.beats) == askers_in(old script.beats)
 
       add(edit script, random_change(script, edit rng))
     }

@@ -13,7 +13,7 @@ fn cues_of_many_days(size: GroupSize) -> List<Cue> {
 
 test "a day has its share of questions, and ends on one" (size: GroupSize, seed: Int) {
   cues = cues_of(size, seed)
-  expect cues.count(cue => cue is :ask(_)) == [4, 4, 4, 5, 6, 7, 8][size - 2]
+  expect cues.count(cue => cue is :ask(_)) == [4, 5, 6, 7, 8, 9, 10][size - 2]
   expect cues.last() is some(:ask(_))
 }
 
@@ -63,5 +63,19 @@ test "remembering just the latest announcement hardly ever helps" {
 
 test "no flight can be ignored, since each asks about as often" {
   cues = cues_of_many_days(5)
-  for flight in 0..5 { expect 75 < cues.count(cue => cue == :ask(flight)) < 125 }
+  for flight in 0..5 { expect 115 < cues.count(cue => cue == :ask(flight)) < 165 }
+}
+
+test "any traveler may ask at any turn, and any may ask again" {
+  size = GroupSize(each(smallest_group..=largest_group))
+  var turns = Set<(Int, Cue)>(), repeaters = Set<Cue>()
+  for seed in 0..100 {
+    questions = cues_of(size, seed).filter(cue => cue is :ask(_))
+    for turn, question in questions {
+      turns.add((turn, question))
+      if questions[..turn].has(question) { repeaters.add(question) }
+    }
+  }
+
+  expect turns.size == size * (size + 2) and repeaters.size == size
 }

@@ -1,5 +1,5 @@
 import test_tabs { css }
-import ./player { Pick, new_player }
+import ./player { all_day, new_player }
 
 with test_tabs
 
@@ -9,17 +9,18 @@ test "someone who remembers all that's shown gets a whole week right" {
   for (weekday, size) in [("Mon", 5), ("Tue", 6), ("Wed", 7), ("Thu", 8), ("Fri", 8)] {
     expect player.tab.texts(css("[aria-current=step]")) == [weekday]
     expect player.tab.count(css(".walker")) == size
-    player.play_day(List.filled(size, Pick.right))
-    expect player.tab.is_visible("{size} of {size} right")
+    player.play_day(all_day(:right, size))
+    expect player.tab.is_visible("{size + 2} of {size + 2} right")
     player.leave_evening()
   }
 }
 
 test "the evening sums up the day, and says how large tomorrow's group is" {
   var player = new_player()
-  player.play_day([:right, :previous, :someone_elses, :made_up])
-  expect player.heading() == "Monday is over" and player.tab.is_visible("1 of 4 right")
-  expect player.marks_in(".sign") == ["Right", "Outdated gate", "Someone else's gate", "Invention"]
+  player.play_day([:right, :previous, :someone_elses, :made_up, :right])
+  expect player.heading() == "Monday is over" and player.tab.is_visible("2 of 5 right")
+  expect player.marks_in(".sign")
+    == ["Right", "Outdated gate", "Someone else's gate", "Invention", "Right"]
   expect player.sentence() == "3 flights got away from you. Tomorrow's group has 2."
   expect player.tab.count(css(".walker.away, .gate.lit")) == 0
 
@@ -38,7 +39,7 @@ test "the evening sums up the day, and says how large tomorrow's group is" {
 
 test "pressing Enter twice in the evening doesn't skip tomorrow's board" {
   var player = new_player()
-  player.play_day([:right, :right, :right, :right])
+  player.play_day(all_day(:right, 3))
   player.tab.press("enter")
   player.tab.press("enter")
   expect player.heading() == "Tuesday's departures"
@@ -56,7 +57,7 @@ test "a day can be played with every chime on" {
   var player = new_player()
   player.tab.click("Sound")
   expect player.tab.attribute("Sound", "aria-pressed") == "true"
-  player.play_day([:right, :previous, :right, :right])
+  player.play_day([:right, :previous, :right, :right, :right])
 }
 
 test "a day of five has seven questions, from all five travelers" {

@@ -122,6 +122,9 @@ pub fn Player.play_day(edit self, picks: [Pick]) {
   expect @heading().ends_with(" is over")
 }
 
+// A pick for each of a day's questions.
+pub fn all_day(pick: Pick, size: Int) -> List<Pick> { List.filled(size + 2, pick) }
+
 pub fn Player.leave_evening(self) { @tab.click(css(".sign button")) }
 
 // The labels of the badges inside an element.

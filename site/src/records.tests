@@ -1,15 +1,13 @@
 import test_tabs { BrowserTab, css, open_blank_tab }
-import ./player { Pick, new_player }
+import ./player { all_day, new_player }
 
 with test_tabs
 
-const good_day: List<Pick> = [:right, :right, :right, :right]
-
 test "a record is saved as soon as it's earned, and only for its own pace" {
   var player = new_player(size: 3)
-  player.play_day(good_day)
+  player.play_day(all_day(:right, 3))
   player.leave_evening()
-  player.play_day([:right, :previous, :previous, :right])
+  player.play_day([:right, :previous, :previous, :right, :right, :right])
   player.tab.reload()
   expect player.tab.texts(css(".record")) == ["Your record at this pace: 3 flights"]
   player.tab.click("Stroll")
@@ -24,7 +22,7 @@ test "only a larger group beats the record" {
     (4, ["New record, up from 3"]),
   ] {
     var player = new_player(size: size)
-    player.play_day(good_day)
+    player.play_day(all_day(:right, size))
     player.end_week()
     expect player.tab.texts(css(".stamp")) == stamps
   }
@@ -32,10 +30,10 @@ test "only a larger group beats the record" {
 
 test "two tabs that play at once keep the better record and their own paces" {
   var first = new_player(size: 2), second = new_player(size: 4)
-  second.play_day(good_day)
+  second.play_day(all_day(:right, 4))
   second.tab.reload()
   second.tab.click("Stroll")
-  first.play_day(good_day)
+  first.play_day(all_day(:right, 2))
   first.end_week()
   expect first.tab.texts(css(".stub dd"))[2] == "Sprint"
   expect second.tab.count(css(".record")) == 0
@@ -46,8 +44,8 @@ test "two tabs that play at once keep the better record and their own paces" {
 test "a week isn't called a record once another tab has done better" {
   open_blank_tab().store(:local, "records", `[{"pace":"sprint","flights":2}]`)
   var first = new_player(size: 3), second = new_player(size: 4)
-  second.play_day(good_day)
-  first.play_day(good_day)
+  second.play_day(all_day(:right, 4))
+  first.play_day(all_day(:right, 3))
   first.end_week()
   expect first.tab.texts(css(".stamp")) == ["Your record is 4"]
 }
@@ -62,7 +60,7 @@ test "the report and the first screen agree on the record, whenever another tab 
   store_record(open_blank_tab(), earlier)
   var player = new_player(size: 3)
   if not is_after_report { store_record(player.tab, others) }
-  player.play_day(good_day)
+  player.play_day(all_day(:right, 3))
   player.end_week()
   if is_after_report and others > 3 { store_record(player.tab, others) }
 
@@ -77,7 +75,7 @@ test "the report and the first screen agree on the record, whenever another tab 
 test "a record that another tab set unnoticed doesn't go down" {
   var player = new_player(size: 3)
   player.tab.store(:local, "records", `[{"pace":"sprint","flights":6}]`, is_heard: false)
-  player.play_day(good_day)
+  player.play_day(all_day(:right, 3))
   player.tab.reload()
   expect player.tab.texts(css(".record")) == ["Your record at this pace: 6 flights"]
 }
@@ -89,7 +87,7 @@ test "a new record leaves the other paces' alone" {
     "records",
     `[{"pace":"stroll","flights":7},{"pace":"sprint","flights":2}]`,
   )
-  player.play_day(good_day)
+  player.play_day(all_day(:right, 3))
   player.tab.reload()
   expect player.tab.texts(css(".record")) == ["Your record at this pace: 3 flights"]
   player.tab.click("Stroll")

@@ -4,11 +4,13 @@ import ./report { play_mixed_week }
 
 with test_tabs
 
-const one_of_each: List<(Pick, Text)> = [
+const every_kind: List<(Pick, Text)> = [
   (:previous, "Outdated gate"),
   (:right, "Right"),
   (:someone_elses, "Someone else's gate"),
   (:made_up, "Invention"),
+  (:right, "Right"),
+  (:previous, "Outdated gate"),
 ]
 
 // The gate whose row of the chart is at this height.
@@ -40,7 +42,7 @@ test "the chart and the table retrace the day as the player heard it" {
   var player = new_player(size: 4), rows = List<Text>(), right_gates = List<Text>()
   var moves_so_far = List<List<Int>>()
   player.begin_day()
-  for (pick, label) in one_of_each {
+  for (pick, label) in every_kind {
     (city, chosen) = player.answer(pick)
     owner =
       player.gates.keys().first_where(other => other != city and player.gate_of(other) == chosen)
@@ -81,7 +83,7 @@ test "the chart and the table retrace the day as the player heard it" {
 test "the replay opens at the worst day, and can follow one flight" {
   tab = play_mixed_week().tab
   expect tab.texts(css("[role=tab][aria-selected=true]")) == ["Wed"]
-  expect tab.count(css(".route")) == 5 and tab.count(css("tbody tr")) == 5
+  expect tab.count(css(".route")) == 5 and tab.count(css("tbody tr")) == 7
 
   city = tab.texts(css(".follow button"))[4]
   tab.click(role(:button, city))

@@ -1,15 +1,15 @@
 import test_tabs { css, wait }
-import ./player { Pick, Player, new_player }
+import ./player { Pick, Player, all_day, new_player }
 
 with test_tabs
 
 // Groups of 3, 4, 5, 4 and 3, with 5 outdated gates, 2 of other people's and 1 invention.
 const mixed_week: List<List<Pick>> = [
-  [:right, :right, :right, :right],
-  [:right, :previous, :right, :right],
-  [:previous, :right, :someone_elses, :previous, :right],
-  [:made_up, :previous, :right, :someone_elses],
-  [:right, :right, :right, :previous],
+  [:right, :right, :right, :right, :right],
+  [:right, :previous, :right, :right, :right, :right],
+  [:previous, :right, :someone_elses, :previous, :right, :right, :right],
+  [:made_up, :previous, :right, :someone_elses, :right, :right],
+  [:right, :right, :right, :previous, :right],
 ]
 
 pub fn play_mixed_week() -> Player {
@@ -34,7 +34,7 @@ test "the report adds up the week" {
   tab = player.tab
   expect tab.texts(css("h1")) == ["You can keep 4 flights current"]
   expect tab.count(css(".party .figure")) == 4
-  expect tab.texts(css(".stub dd")) == ["13 of 21", "5", "Sprint"]
+  expect tab.texts(css(".stub dd")) == ["21 of 29", "5", "Sprint"]
   expect tab.texts(css(".kinds h3"))
     == ["Outdated gates 5", "Other people's gates 2", "Inventions 1"]
   expect tab.texts(css(".culprit h3")) == ["Outdated gates 5"]
@@ -44,7 +44,7 @@ test "the report adds up the week" {
     "3 flights, kept", "4 flights, kept", "5 flights, lost", "4 flights, lost", "3 flights, kept",
   ]
   expect player.marks_in(".days li:nth-child(4)")
-    == ["Invention", "Outdated gate", "Right", "Someone else's gate"]
+    == ["Invention", "Outdated gate", "Right", "Someone else's gate", "Right", "Right"]
 
   // The wrong answers had 3, 4, 4, 4, 3, 3, 3 and 2 other flights among their 11 wrong gates.
   expect tab.texts(css(".verdict-borrowed .bar")) == ["You 2", "Luck 2.4"]
@@ -56,33 +56,36 @@ test "the report adds up the week" {
 }
 
 test "a flawless report doesn't claim to have found the player's limit" {
-  tab = report_on_one_day([:right, :right, :right, :right]).tab
+  tab = report_on_one_day(all_day(:right, 3)).tab
   expect tab.texts(css("h1")) == ["You can keep at least 3 flights current"]
   expect tab.texts(css(".diagnosis"))[0].starts_with("Nothing tripped you.")
   expect tab.texts(css(".count")) == ["0", "0", "0"] and tab.count(css(".bar")) == 0
 }
 
 test "one slip is too few to tell" {
-  tab = report_on_one_day([:right, :previous, :right, :right]).tab
+  tab = report_on_one_day([:right, :previous, :right, :right, :right]).tab
   expect tab.texts(css(".diagnosis"))[0]
     .starts_with("Too few slips to tell. You gave only 1 wrong answer,")
   expect tab.count(css(".culprit")) == 0
 }
 
 test "a player who mixes up the flights is told so" {
-  tab = report_on_one_day(List.filled(4, Pick.someone_elses)).tab
+  tab = report_on_one_day(all_day(:someone_elses, 3)).tab
   expect tab.texts(css("h1")) == ["No group stayed current this time"]
   expect tab.texts(css(".diagnosis")) == [
-    "No, it's mix-ups that do. Other people's gates were 4 of your 4 wrong answers, where blind "
-      + "guessing would give about 0.7.",
+    "No, it's mix-ups that do. Other people's gates were 5 of your 5 wrong answers, where blind "
+      + "guessing would give about 0.9.",
   ]
 }
 
 test "a player who makes gates up is told so, in a group where few are empty" {
-  tab = report_on_one_day(List.filled(8, Pick.made_up), size: 8).tab
+  // The flight of the eighth question has had every empty gate, so there's none to make up.
+  var picks = all_day(:made_up, 8)
+  picks[7] = :right
+  tab = report_on_one_day(picks, size: 8).tab
   expect tab.texts(css(".diagnosis"))[0]
-    .starts_with("No, you lose the gate altogether. Inventions were 8 of your 8 wrong answers")
-  expect tab.texts(css(".count")) == ["0", "0", "8"]
+    .starts_with("No, you lose the gate altogether. Inventions were 9 of your 9 wrong answers")
+  expect tab.texts(css(".count")) == ["0", "0", "9"]
   tab.click("Copy my result")
   expect (tab.copied() else "").lines()[1] == "I kept no group current (Sprint)."
 }
@@ -91,7 +94,9 @@ test "a player who makes gates up is told so, in a group where few are empty" {
 fn heading_after(size: Int, good_days: [Bool]) -> List<Text> {
   var player = new_player(size: size)
   for is_good in good_days {
-    player.play_day(List.filled(4, if is_good { Pick.right } else { Pick.previous }))
+    player.play_day(
+      all_day(if is_good { :right } else { :previous }, player.tab.count(css(".walker")))
+    )
     player.leave_evening()
   }
 
@@ -109,16 +114,16 @@ test "only losing a group as large as the best shows the player's limit" {
 
 test "a day that's cut short is left out, and another week starts afresh" {
   var player = new_player()
-  player.play_day([:right, :right, :right, :previous])
+  player.play_day([:right, :right, :right, :previous, :right])
   player.leave_evening()
   player.begin_day()
   _ = player.answer(:made_up)
   player.end_week()
-  expect player.tab.texts(css(".stub dd")) == ["3 of 4", "1", "Sprint"]
+  expect player.tab.texts(css(".stub dd")) == ["4 of 5", "1", "Sprint"]
 
   player.tab.click("Play another week")
   player.tab.click("Back to your last report")
-  expect player.tab.texts(css(".stub dd")) == ["3 of 4", "1", "Sprint"]
+  expect player.tab.texts(css(".stub dd")) == ["4 of 5", "1", "Sprint"]
   player.tab.click("Play another week")
   player.tab.click("Start the week")
   expect player.heading() == "Monday's departures"
@@ -132,11 +137,11 @@ test "the result can be copied for a friend" {
   expect tab.copied() == """
     Now Boarding Somewhere Else
     I kept 4 flights current (Sprint).
-    Mon 3✈ 🟩🟩🟩🟩
-    Tue 4✈ 🟩🟧🟩🟩
-    Wed 5✈ 🟧🟩🟦🟧🟩
-    Thu 4✈ 🟥🟧🟩🟦
-    Fri 3✈ 🟩🟩🟩🟧
+    Mon 3✈ 🟩🟩🟩🟩🟩
+    Tue 4✈ 🟩🟧🟩🟩🟩🟩
+    Wed 5✈ 🟧🟩🟦🟧🟩🟩🟩
+    Thu 4✈ 🟥🟧🟩🟦🟩🟩
+    Fri 3✈ 🟩🟩🟩🟧🟩
     🟧 Outdated gates: 5
     🟦 Other people's gates: 2
     🟥 Inventions: 1

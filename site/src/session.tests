@@ -1,5 +1,5 @@
 import test_tabs { becomes_true, css, role, wait }
-import ./player { Pick, Player, new_player }
+import ./player { Pick, Player, all_day, new_player }
 
 with test_tabs
 
@@ -42,7 +42,7 @@ test "hiding the tab while a traveler walks loses nothing" {
   player.wait_for_next()
   expect player.tab.count(css(".repeat")) == 0
   _ = player.answer(:right)
-  expect player.heading() == "Question 2 of 4" and player.tab.is_visible("Right")
+  expect player.heading() == "Question 2 of 5" and player.tab.is_visible("Right")
 }
 
 test "a question waits in a hidden tab without a pause" {
@@ -52,7 +52,7 @@ test "a question waits in a hidden tab without a pause" {
   player.tab.hide()
   wait(1m)
   player.tab.show()
-  expect not player.tab.is_visible(role(:dialog)) and player.heading() == "Question 1 of 4"
+  expect not player.tab.is_visible(role(:dialog)) and player.heading() == "Question 1 of 5"
 }
 
 type Interruption = pause_button | pause_key | hidden_tab | lost_focus
@@ -98,7 +98,7 @@ test "a question waits without a pause when the window loses the focus" {
   _ = player.await_question()
   leave_window(player)
   wait(1m)
-  expect not player.tab.is_visible(role(:dialog)) and player.heading() == "Question 1 of 4"
+  expect not player.tab.is_visible(role(:dialog)) and player.heading() == "Question 1 of 5"
 }
 
 test "someone who's interrupted at every turn still sees each announcement in full" {
@@ -197,8 +197,8 @@ test "a week that's ended in the middle leaves nothing behind for the next" {
   wait(1m)
   player.tab.click("Start the week")
   expect player.tab.is_disabled("Got them")
-  player.play_day([:right, :right, :right, :right])
-  expect player.tab.is_visible("4 of 4 right")
+  player.play_day(all_day(:right, 3))
+  expect player.tab.is_visible("5 of 5 right")
 }
 
 test "each week is a different one" {

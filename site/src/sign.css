@@ -72,6 +72,7 @@ footer button { padding-inline: 1.25rem; font-size: 1rem; font-weight: 700; }
   .sign { height: 14rem; padding: 0.7rem 0.4rem 0.8rem; }
   .headline { font-size: min(1.9rem, 9cqw); }
   .summary .row { font-size: 1.1rem; }
+  .summary :global(.marks) { font-size: min(1em, 5.8cqw); }
   .sentence { font-size: 1.05rem; }
   footer p { font-size: 0.85rem; }
   .departures { font-size: 1.15rem; gap: 0.15em 1em; }

@@ -51,7 +51,7 @@ test "each announcement and question can be read in any window, even with the lo
   // Monday's cities are all short, so it plays on until it has met three kinds of announcement and
   // a question.
   var player = new_player(size: 2), tried = Set<Text>()
-  for questions in [4, 4, 4, 5, 6] {
+  for questions in [4, 5, 6, 7, 8] {
     if tried.size == 4 { break }
     player.begin_day()
     for _ in 0..questions {
@@ -76,8 +76,9 @@ test "each verdict, and the longest day's summary, can be read in any window" {
   set_time_limit(120s)
   var player = new_player(size: 8)
   player.begin_day()
-  for question in 0..8 {
-    _ = player.answer(Pick.all[question % 4])
+  for question in 0..10 {
+    // Late in the day, there may be no gate left to make up.
+    _ = player.answer(Pick.all[question % (if question < 4 { 4 } else { 3 })])
     if question < 4 { expect misfits(player) == [] }
     player.wait_for_next()
   }

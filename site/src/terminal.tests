@@ -51,7 +51,7 @@ test "a traveler walks where they're sent, and only then is the right gate shown
   var player = new_player()
   player.begin_day()
   city = player.await_question()
-  expect player.heading() == "Question 1 of 4"
+  expect player.heading() == "Question 1 of 5"
   expect tiles(player) == [city.upper_ascii(), "??"]
   expect player.tab.texts(css(".walker.asker .tag")) == [city]
 
@@ -62,7 +62,7 @@ test "a traveler walks where they're sent, and only then is the right gate shown
   expect lit_gates(player) == [] and player.tab.count(css(".mark")) == 0
 
   wait(1300ms)
-  expect player.heading() == "Question 1 of 4"
+  expect player.heading() == "Question 1 of 5"
   expect lit_gates(player) == ["{city} {player.gate_of(city)}"]
   expect player.tab.texts(css(".gate:has(.mark.wrong)")) == [gate]
   player.wait_for_next()
