@@ -81,3 +81,31 @@ test "someone who guesses blindly is seldom told that old answers trip them" {
 
   expect accused <= 12
 }
+
+// Plays a week as someone who always knows where the first three flights are. For any other, they
+// guess among all the gates, or if they're shrewd, among those that the three don't have.
+fn week_tracking_three(seed: Int, is_shrewd: Bool) -> List<Day> {
+  var week = Week(3, seed), rng = random.new(seed)
+  while not (week.is_last_day() and week.today.is_over()) {
+    if week.today.scene() is :question(flight) {
+      known = week.today.board().tracks[..3].map(track => track.gate)
+      guesses = List
+        .filled_by(gate_count, gate => Gate(gate))
+        .filter(gate => not (is_shrewd and known.has(gate)))
+      _ = week.direct_to(known.get(flight) else (rng.choice(guesses) else never))
+    }
+
+    week.step()
+    week.begin_tomorrow()
+  }
+
+  week.finished_days()
+}
+
+test "someone who tracks exactly three flights is told three in most weeks, and seldom five" {
+  set_time_limit(120s)
+  is_shrewd = each(false, true)
+  told = List.filled_by(1000, seed => capacity(week_tracking_three(seed, is_shrewd)) else 0)
+  expect told.count(flights => flights == 3) >= 700
+  expect told.count(flights => flights >= 5) < 50
+}

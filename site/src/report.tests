@@ -112,6 +112,19 @@ test "only losing a group as large as the best shows the player's limit" {
   expect heading_after(3, [false, true, true]) == ["You can keep 3 flights current"]
 }
 
+test "a traveler who was sent wrong isn't counted, even if they ask again and are sent right" {
+  var player = new_player(size: 5)
+  player.play_day([:previous, :right, :right, :right, :right, :right, :right])
+  expect player.answers[1..].any(((city, _)) => city == player.answers[0].0)
+  player.end_week()
+  tab = player.tab
+  expect tab.texts(css("h1")) == ["You can keep at least 4 flights current"]
+  tab.click("Copy my result")
+  expect (tab.copied() else "").lines()[1] == "I kept 4 flights current (Sprint)."
+  tab.click("Play another week")
+  expect tab.texts(css(".record")) == ["Your record at this pace: 4 flights"]
+}
+
 test "a day that's cut short is left out, and another week starts afresh" {
   var player = new_player()
   player.play_day([:right, :right, :right, :previous, :right])
