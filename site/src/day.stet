@@ -142,6 +142,20 @@ pub spec fn is_right(script: Script, answer: Answer) -> Bool {
     and track.gate == answer.chosen
 }
 
+// How many flights were asked about, and never had their traveler sent to a wrong gate.
+pub spec fn flights_earned(day: Day) -> Int {
+  range_list(0, day.group_size())
+    .count(flight => was_asked(day, flight) and not was_lost(day, flight))
+}
+
+spec fn was_asked(day: Day, flight: Int) -> Bool {
+  any answer in day.answers { answer.flight == flight }
+}
+
+spec fn was_lost(day: Day, flight: Int) -> Bool {
+  any answer in day.answers { answer.flight == flight and not is_right(day.script, answer) }
+}
+
 // Whether this beat is a question that has no right answer.
 spec fn was_missed(day: Day, at: Int) -> Bool {
   day.script.beats[at].cue is :ask(_)

@@ -1,6 +1,6 @@
 // What the closing report says about the days that were played.
 import ./board { gate_count }
-import ./day { Day, is_right, wrong_answers_add_up }
+import ./day { Day, flights_earned, is_right, wrong_answers_add_up }
 import ./verdict { Verdict, count_gates, mistakes }
 
 // Fewer than this say nothing about a habit.
@@ -58,10 +58,10 @@ proof fn verdicts_add_up(days: [Day]) {
 // The largest group that the player kept current for a day.
 pub fn capacity(days: [Day]) -> Size? {
   claim (result is none) == days.all(day => not day.was_kept_current())
-  claim if result is some(size) {
-    (any day in days { day.was_kept_current() and day.group_size() == size })
+  claim if result is some(flights) {
+    (any day in days { day.was_kept_current() and flights_earned(day) == flights })
       and every day in days {
-        if day.was_kept_current() { day.group_size() <= size }
+        if day.was_kept_current() { flights_earned(day) <= flights }
       }
   }
 

@@ -1,6 +1,6 @@
 // What a day does to the player's records. records.stet keeps them in the browser.
 import json { Json }
-import ./day { Day }
+import ./day { Day, flights_earned }
 import ./settings { Pace }
 
 pub data Record { pace: Pace, flights: Size }
@@ -26,7 +26,7 @@ pub fn best_in(records: [Record], pace: Pace) -> Size? {
 pub fn enter_day(edit records: List<Record>, pace: Pace, day: Day) {
   // Only a day that was kept current can set a record, and only for the pace that it was played at.
   claim if day.was_kept_current() {
-    best_in(records, pace) == max(day.group_size(), best_in(old records, pace) else 0)
+    best_in(records, pace) == max(flights_earned(day), best_in(old records, pace) else 0)
   } else {
     records == old records
   }
