@@ -25,7 +25,9 @@ Learn the day's departures, and then watch the sign. Each announcement sends one
 
 A week has five days, and a day has two more questions than travelers. Everyone asks at least once, in an order that's drawn afresh each day. Anyone may ask again, but never twice running. If you get at most one answer wrong, you've kept that day's group current, and tomorrow's has one more traveler. Otherwise it has one fewer. Groups run from 2 to 8.
 
-The report gives the largest group that you kept current, sorts your wrong answers, and replays each day as a chart. Your settings and your record at each pace are saved in the browser. A week in progress isn't, so a reload ends it.
+A kept day counts for the travelers that you never sent to a wrong gate: the whole group, or one fewer after a slip. A lost day counts for nothing. The report, the copied result and your record all use the largest such count. It's "at least" that many, unless you lost a day with that many flights or more. A record that was saved under an earlier way of counting stands.
+
+The report also sorts your wrong answers, and replays each day as a chart. Your settings and your record at each pace are saved in the browser. A week in progress isn't, so a reload ends it.
 
 ## Where the brief was silent
 
@@ -48,11 +50,12 @@ These hold for every week that could be played. They don't say that the code nev
 - **No announcement goes by unshown** (game.stet). A week stands still while it's paused or another screen is up, unless a new week replaces it. No click or key moves past an announcement. It ends when the pace's whole time has passed without a pause, and after a pause it's marked as a repeat. Once the tab is hidden or the window loses the focus, no time that passes moves the week on until the player's next move. The page starts an announcement's time only after the browser has given it a frame (session.stet), and nothing else can tell the game that time has passed (app.stet).
 - **Each of the player's moves comes only from its own control** (app.stet): starting a week, dismissing the opening board, choosing a gate, going on to the next day and resuming. Only resuming or a new week ends a pause (game.stet).
 - **A question is only about a flight whose previous gate is nobody's current gate** (script.stet).
+- **Every flight that's counted for you was asked about that day, and you never sent its traveler to a wrong gate.** A kept day counts for all such flights (day.stet), and the number that you can keep current is the largest of those counts (findings.stet).
 - Each answer gets the verdict that's defined above, so at a question, the previous gate always counts as outdated (verdict.stet).
 - A day counts as kept just when all its questions have been answered, and at most one with a wrong gate (day.stet). It has two more questions than travelers, and ends on one. Every traveler asks, and none twice running (planner.stet, week.stet).
 - Monday's group has the size that was asked for. Each later one is one larger after a kept day and otherwise one smaller, from 2 to 8. The next day can begin just when today is over and isn't the fifth, and earlier days never change (week.stet).
-- The three kinds of mistake add up to the answers with a wrong gate. The number of flights that you can keep current is the largest among the kept days. A habit is only named after three or more wrong answers, and is never a kind of mistake that you didn't make (findings.stet).
-- A kept day raises the record for its own pace to its group's size, if that's larger. No other day changes a record, and none goes down (record_book.stet).
+- The three kinds of mistake add up to the answers with a wrong gate. A habit is only named after three or more wrong answers, and is never a kind of mistake that you didn't make (findings.stet).
+- A kept day raises the record for its own pace to the number that it counts for, if that's larger. No other day changes a record, and none goes down (record_book.stet).
 
 ### Where the proofs stop
 
@@ -67,6 +70,7 @@ The planner panics if the script refuses an announcement that it has proposed, o
 ### Only tested
 
 - That the planner always finishes and never panics, uses all three kinds of announcement, lets any traveler ask at any turn or ask again, asks about each flight as often over many days, and hardly ever asks about the flight that has only just moved.
+- That someone who tracks exactly 3 flights and guesses the rest, starting from 3, is told 3 in at least 70% of weeks, and 5 or more in under 5%.
 - That a week can always be finished, whatever was pressed before.
 - How long each pace is, and how long the opening board and a verdict stay.
 - The comparison with luck, when the report says "at least", and when it calls a week a record.

@@ -135,6 +135,24 @@ pub fn Day.was_kept_current(self) -> Bool {
   @is_over() and @answers.size - @count(:right) <= 1
 }
 
+// How many flights the day counts for. One that was lost, or isn't over, counts for nothing.
+pub fn Day.flights_kept(self) -> Size? {
+  claim (result is none) == not @was_kept_current()
+  claim if result is some(flights) { flights == flights_earned(self) }
+
+  if not @was_kept_current() { return none }
+  var kept = 0
+  for flight in 0..@group_size() {
+    if @answers.any(answer => answer.flight == flight) and not @was_sent_wrong(flight) { kept += 1 }
+  }
+
+  kept
+}
+
+fn Day.was_sent_wrong(self, flight: Flight) -> Bool {
+  @answers.any(answer => answer.flight == flight and answer.verdict != :right)
+}
+
 // This goes by the gate that was chosen, and not by the verdict that it was given.
 pub spec fn is_right(script: Script, answer: Answer) -> Bool {
   script.beats.get(answer.at) is some(beat)

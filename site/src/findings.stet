@@ -55,7 +55,7 @@ proof fn verdicts_add_up(days: [Day]) {
   }
 }
 
-// The largest group that the player kept current for a day.
+// The most flights that any one day counts for.
 pub fn capacity(days: [Day]) -> Size? {
   claim (result is none) == days.all(day => not day.was_kept_current())
   claim if result is some(flights) {
@@ -67,7 +67,7 @@ pub fn capacity(days: [Day]) -> Size? {
 
   var largest: Size? = none
   for day in days {
-    if day.was_kept_current() { largest = max(day.group_size(), largest else 0) }
+    if day.flights_kept() is some(flights) { largest = max(flights, largest else 0) }
   }
 
   largest

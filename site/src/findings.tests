@@ -2,7 +2,8 @@ import random
 import ./board { Gate }
 import ./day { played }
 import ./script { Cue, script_of }
-import ./week { Week }
+import ./planner { GroupSize }
+import ./week { Week, finish_today }
 
 // Flights 0 and 1 ask in turn. The right answers are 8, 9, 10 and 11, and the gates that were just
 // left are 0, 1, 8 and 9. Gate 2 is flight 2's all day, and in a group of up to 7, gate 7 is
@@ -17,9 +18,12 @@ fn day_of(size: Size, choices: [Gate]) -> Day {
   played(script_of(List.filled_by(size, flight => Gate(flight)), cues), choices)
 }
 
-fn good_day(size: Size) -> Day { day_of(size, [8, 9, 10, 7]) }
-
-fn bad_day(size: Size) -> Day { day_of(size, [8, 9, 7, 7]) }
+// A day as the game plans it, so that everyone asks.
+fn full_day(size: GroupSize, wrong: Int) -> Day {
+  var week = Week(size, 1)
+  finish_today(edit week, wrong)
+  week.today
+}
 
 test "the answers are counted by kind, over all the days" {
   days = [day_of(3, [0, 1, 2, 11]), day_of(4, [8, 2, 0, 7])]
@@ -27,9 +31,10 @@ test "the answers are counted by kind, over all the days" {
   expect answer_count(days) == 8 and mistake_count(days) == 6
 }
 
-test "the capacity is the largest group that was kept current, whenever that was" {
-  expect capacity([good_day(3), good_day(5), bad_day(6), bad_day(5), good_day(4)]) == 5
-  expect capacity([bad_day(3), bad_day(4)]) is none
+test "the capacity is the most flights that a kept day counts for, whenever that was" {
+  expect capacity([full_day(3, 0), full_day(5, 0), full_day(8, 2), full_day(4, 0)]) == 5
+  expect capacity([full_day(3, 0), full_day(5, 1), full_day(8, 2), full_day(4, 1)]) == 4
+  expect capacity([full_day(3, 2), full_day(4, 2)]) is none
   expect capacity([]) is none
 }
 

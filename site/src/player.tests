@@ -125,6 +125,11 @@ pub fn Player.play_day(edit self, picks: [Pick]) {
 // A pick for each of a day's questions.
 pub fn all_day(pick: Pick, size: Int) -> List<Pick> { List.filled(size + 2, pick) }
 
+// The first few are wrong. Nobody asks twice running, so the first two are different travelers.
+pub fn with_slips(wrong: Int, size: Int) -> List<Pick> {
+  List.filled_by(size + 2, at => if at < wrong { Pick.previous } else { Pick.right })
+}
+
 pub fn Player.leave_evening(self) { @tab.click(css(".sign button")) }
 
 // The labels of the badges inside an element.

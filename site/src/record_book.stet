@@ -40,8 +40,8 @@ pub fn enter_day(edit records: List<Record>, pace: Pace, day: Day) {
     best_in(records, was.pace) is some(best) and best >= was.flights
   }
 
-  if not day.was_kept_current() { return }
-  if best_in(records, pace) is some(best) and best >= day.group_size() { return }
+  flights = day.flights_kept() else return
+  if best_in(records, pace) is some(best) and best >= flights { return }
   records.retain(record => record.pace != pace)
-  records.push(Record { pace, flights: day.group_size() })
+  records.push(Record { pace, flights })
 }

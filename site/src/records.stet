@@ -1,4 +1,4 @@
-// The largest group that the player has kept current at each pace, which is kept in their browser.
+// The most flights that the player has kept current at each pace, which is kept in their browser.
 import storage
 import ./day { Day }
 import ./record_book { Record, best_in, enter_day }

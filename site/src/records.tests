@@ -1,5 +1,5 @@
 import test_tabs { BrowserTab, css, open_blank_tab }
-import ./player { all_day, new_player }
+import ./player { all_day, new_player, with_slips }
 
 with test_tabs
 
@@ -26,6 +26,17 @@ test "only a larger group beats the record" {
     player.end_week()
     expect player.tab.texts(css(".stamp")) == stamps
   }
+}
+
+test "a saved record stands, and a day with a slip has to beat it with one flight fewer" {
+  (wrong, stamp, record) = each((1, "Your record is 6", 6), (0, "New record, up from 6", 7))
+  open_blank_tab().store(:local, "records", `[{"pace":"brisk","flights":6}]`)
+  var player = new_player(size: 7, pace: "Brisk")
+  player.play_day(with_slips(wrong, 7))
+  player.end_week()
+  expect player.tab.texts(css(".stamp")) == [stamp]
+  player.tab.reload()
+  expect player.tab.texts(css(".record")) == ["Your record at this pace: {record} flights"]
 }
 
 test "two tabs that play at once keep the better record and their own paces" {

@@ -1,5 +1,5 @@
 import test_tabs { css, wait }
-import ./player { Pick, Player, all_day, new_player }
+import ./player { Pick, Player, all_day, new_player, with_slips }
 
 with test_tabs
 
@@ -32,8 +32,8 @@ fn report_on_one_day(picks: [Pick], size: Int = 3) -> Player {
 test "the report adds up the week" {
   player = play_mixed_week()
   tab = player.tab
-  expect tab.texts(css("h1")) == ["You can keep 4 flights current"]
-  expect tab.count(css(".party .figure")) == 4
+  expect tab.texts(css("h1")) == ["You can keep 3 flights current"]
+  expect tab.count(css(".party .figure")) == 3
   expect tab.texts(css(".stub dd")) == ["21 of 29", "5", "Sprint"]
   expect tab.texts(css(".kinds h3"))
     == ["Outdated gates 5", "Other people's gates 2", "Inventions 1"]
@@ -125,6 +125,31 @@ test "a traveler who was sent wrong isn't counted, even if they ask again and ar
   expect tab.texts(css(".record")) == ["Your record at this pace: 4 flights"]
 }
 
+test "a slip in a group of two leaves one flight" {
+  tab = report_on_one_day([:right, :previous, :right, :right], size: 2).tab
+  expect tab.texts(css("h1")) == ["You can keep at least 1 flight current"]
+  expect tab.texts(css("h1 + p")) == [
+    "That's the most travelers you never sent to a wrong gate, in a day with at most one wrong "
+      + "answer.",
+  ]
+  tab.click("Copy my result")
+  expect (tab.copied() else "").lines()[1] == "I kept 1 flight current (Sprint)."
+  tab.click("Play another week")
+  expect tab.texts(css(".record")) == ["Your record at this pace: 1 flight"]
+}
+
+test "a lost day shows the limit if it had as many flights as were counted" {
+  // The groups are 3, 2, 3 and 4, and the last counts for 3.
+  var player = new_player(size: 3)
+  for (size, wrong) in [(3, 2), (2, 0), (3, 1), (4, 1)] {
+    player.play_day(with_slips(wrong, size))
+    player.leave_evening()
+  }
+
+  player.end_week()
+  expect player.tab.texts(css("h1")) == ["You can keep 3 flights current"]
+}
+
 test "a day that's cut short is left out, and another week starts afresh" {
   var player = new_player()
   player.play_day([:right, :right, :right, :previous, :right])
@@ -149,7 +174,7 @@ test "the result can be copied for a friend" {
   expect tab.is_visible("Copied")
   expect tab.copied() == """
     Now Boarding Somewhere Else
-    I kept 4 flights current (Sprint).
+    I kept 3 flights current (Sprint).
     Mon 3✈ 🟩🟩🟩🟩🟩
     Tue 4✈ 🟩🟧🟩🟩🟩🟩
     Wed 5✈ 🟧🟩🟦🟧🟩🟩🟩

@@ -5,6 +5,7 @@ import ./findings
 import ./settings { Pace }
 import ./verdict { Verdict, mistakes }
 import ./week { weekdays }
+import ./wording
 
 table square(verdict: Verdict) -> Str {
   :right    => "🟩"
@@ -14,7 +15,7 @@ table square(verdict: Verdict) -> Str {
 }
 
 fn summary(days: [Day], pace: Pace) -> Text {
-  kept = if findings.capacity(days) is some(size) { "{size} flights" } else { "no group" }
+  kept = if findings.capacity(days) is some(best) { wording.flights(best) } else { "no group" }
   var lines: List<Text> = ["Now Boarding Somewhere Else", "I kept {kept} current ({pace.label})."]
   for weekday, day in days {
     squares = day.answers.map(answer => "{square(answer.verdict)}").join("")

@@ -1,5 +1,5 @@
 // The first few answers are wrong, and the rest are right.
-fn finish_today(edit week: Week, wrong: Int) {
+pub fn finish_today(edit week: Week, wrong: Int) {
   while not week.today.is_over() {
     if week.today.scene() is :question(flight) {
       board = week.today.board()
@@ -46,6 +46,7 @@ test "any week has five days, each sized by how the one before went" (
     wrong = Int(slips[weekday]) % 4
     finish_today(edit week, wrong)
     expect week.today.was_kept_current() == (wrong < 2)
+    expect week.today.flights_kept() == (if wrong < 2 { Size(size - wrong) } else { none })
     if wrong < 2 and size < 8 { size += 1 }
     if wrong >= 2 and size > 2 { size -= 1 }
     week.begin_tomorrow()

@@ -25,7 +25,7 @@ pub view Welcome() {
     <div class="check-in">
       <div class="window"><Airfield/><Lineup/></div>
       if records.best_at(settings.pace) is some(best) {
-        <p class="record">"Your record at this pace: {best} flights"</p>
+        <p class="record">"Your record at this pace: {wording.flights(best)}"</p>
       }
       <Choices/>
     </div>

@@ -34,6 +34,8 @@ pub fn explained(answer: Answer, board: Board, traveler: Traveler) -> Text {
   }
 }
 
+pub fn flights(count: Size) -> Text { count.with_noun("flight", "flights") }
+
 pub fn evening(week: Week) -> Text {
   size = week.today.group_size()
   result = if week.today.was_kept_current() {
@@ -48,9 +50,9 @@ pub fn evening(week: Week) -> Text {
 }
 
 pub fn capacity(days: [Day]) -> Text {
-  size = findings.capacity(days) else return "No group stayed current this time"
-  is_limit_found = days.any(day => day.group_size() >= size and not day.was_kept_current())
-  "You can keep {if is_limit_found { "" } else { "at least " }}{size} flights current"
+  best = findings.capacity(days) else return "No group stayed current this time"
+  is_limit_found = days.any(day => day.group_size() >= best and not day.was_kept_current())
+  "You can keep {if is_limit_found { "" } else { "at least " }}{flights(best)} current"
 }
 
 pub fn capacity_detail(days: [Day]) -> Text {
@@ -58,7 +60,7 @@ pub fn capacity_detail(days: [Day]) -> Text {
     "Every day had two or more wrong answers. Try a slower pace or a smaller group, and picture each "
       + "traveler standing at their gate."
   } else {
-    "That's the largest group that you got through a day with at most one wrong answer."
+    "That's the most travelers you never sent to a wrong gate, in a day with at most one wrong answer."
   }
 }
 
