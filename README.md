@@ -50,7 +50,7 @@ These hold for every week that could be played. They don't say that the code nev
 - **No announcement goes by unshown** (game.stet). A week stands still while it's paused or another screen is up, unless a new week replaces it. No click or key moves past an announcement. It ends when the pace's whole time has passed without a pause, and after a pause it's marked as a repeat. Once the tab is hidden or the window loses the focus, no time that passes moves the week on until the player's next move. The page starts an announcement's time only after the browser has given it a frame (session.stet), and nothing else can tell the game that time has passed (app.stet).
 - **Each of the player's moves comes only from its own control** (app.stet): starting a week, dismissing the opening board, choosing a gate, going on to the next day and resuming. Only resuming or a new week ends a pause (game.stet).
 - **A question is only about a flight whose previous gate is nobody's current gate** (script.stet).
-- **Every flight that's counted for you was asked about that day, and you never sent its traveler to a wrong gate.** A kept day counts for all such flights (day.stet), and the number that you can keep current is the largest of those counts (findings.stet).
+- **Every flight that's counted for you was asked about that day, and you never sent its traveler to a wrong gate.** A kept day counts for all such flights (day.stet), which is the whole group, or one fewer after a slip (week.stet). The number that you can keep current is the largest of those counts (findings.stet).
 - Each answer gets the verdict that's defined above, so at a question, the previous gate always counts as outdated (verdict.stet).
 - A day counts as kept just when all its questions have been answered, and at most one with a wrong gate (day.stet). It has two more questions than travelers, and ends on one. Every traveler asks, and none twice running (planner.stet, week.stet).
 - Monday's group has the size that was asked for. Each later one is one larger after a kept day and otherwise one smaller, from 2 to 8. The next day can begin just when today is over and isn't the fifth, and earlier days never change (week.stet).

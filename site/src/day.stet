@@ -1,6 +1,6 @@
 // Plays through a script one beat at a time, and keeps the player's answers.
 import ./board { Announcement, Board, Flight, Gate }
-import ./script { Beat, Script }
+import ./script { Beat, Script, askers_have_asked, askers_in }
 import ./verdict { Verdict, judge }
 
 // `at` is the question's position in the script.
@@ -178,6 +178,26 @@ spec fn was_lost(day: Day, flight: Int) -> Bool {
 spec fn was_missed(day: Day, at: Int) -> Bool {
   day.script.beats[at].cue is :ask(_)
     and not any answer in day.answers { answer.at == at and is_right(day.script, answer) }
+}
+
+pub proof fn kept_day_counts_its_group(day: Day) {
+  require day.was_kept_current()
+  require every flight in 0..day.group_size() { askers_in(day.script.beats).has(flight) }
+  claim flights_earned(day) == day.group_size() - (day.answers.size - day.count(:right))
+
+  spec flights = range_list(0, day.group_size())
+  askers_have_asked(day.script.beats)
+  prove every flight in 0..day.group_size() { was_asked(day, flight) }
+  wrong_answers_add_up(day)
+  two_count_twice(day.answers, answer => not is_right(day.script, answer))
+  if day.answers.first_where(answer => not is_right(day.script, answer)) is some(slip) {
+    count_differs_at(
+      flights,
+      slip.flight,
+      flight => was_asked(day, flight) and not was_lost(day, flight),
+      _ => true,
+    )
+  }
 }
 
 pub proof fn wrong_answers_add_up(day: Day) {

@@ -91,6 +91,14 @@ pub spec fn askers_in(beats: [Beat]) -> [Flight] {
   beats.flat_map(beat => if beat.cue is :ask(flight) { [flight] } else { [] })
 }
 
+pub proof fn askers_have_asked(beats: [Beat]) {
+  claim every flight in askers_in(beats) {
+    any beat in beats { beat.cue == :ask(flight) }
+  }
+
+  if beats.size > 0 { askers_have_asked(beats[..beats.size - 1]) }
+}
+
 // Whether the cue is an announcement that sends this flight somewhere.
 pub fn Cue.moves(self, flight: Flight) -> Bool {
   match self {

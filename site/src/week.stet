@@ -2,7 +2,7 @@
 // in on how many flights the player can keep current.
 import random
 import ./board { Gate }
-import ./day { Day }
+import ./day { Day, kept_day_counts_its_group }
 import ./planner { GroupSize, is_full_day, largest_group, plan_day, smallest_group }
 import ./verdict { Verdict }
 
@@ -88,4 +88,21 @@ pub fn Week.finished_days(self) -> List<Day> {
   claim every at, day in result { day == (@earlier_days.get(at) else @today) }
 
   if @today.is_over() { @earlier_days + [@today] } else { @earlier_days }
+}
+
+// A kept day counts for the whole group, or for one fewer after a slip.
+pub proof fn counts_whole_group_or_one_fewer(week: Week) {
+  claim every day in week.finished_days() {
+    if day.flights_kept() is some(flights) {
+      flights == day.group_size() - Int(day.count(:right) < day.answers.size)
+    }
+  }
+
+  prove every day in week.finished_days() {
+    if day.flights_kept() is some(flights) {
+      flights == day.group_size() - Int(day.count(:right) < day.answers.size)
+    }
+  } by {
+    if day.was_kept_current() { kept_day_counts_its_group(day) }
+  }
 }
