@@ -1,5 +1,5 @@
 import test_tabs { css }
-import ./player { all_day, new_player }
+import ./player { all_day, new_player, with_slips }
 
 with test_tabs
 
@@ -35,6 +35,12 @@ test "the evening sums up the day, and says how large tomorrow's group is" {
   player.tab.click("On to Thursday")
   expect player.tab.texts(css(".calendar .lost")) == ["Mon", "Tue"]
   expect player.tab.texts(css(".calendar .kept")) == ["Wed"]
+}
+
+test "two wrong answers in a group of eight lose two flights, and not all eight" {
+  var player = new_player(size: 8)
+  player.play_day(with_slips(2, 8))
+  expect player.sentence() == "2 of 8 flights got away from you. Tomorrow's group has 7."
 }
 
 test "pressing Enter twice in the evening doesn't skip tomorrow's board" {
