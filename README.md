@@ -23,7 +23,7 @@ The brief doesn't settle these. The first needs an answer before a release.
 
 Learn the day's departures, and then watch the sign. Each announcement sends one flight to a **new gate**, **swaps** two, or has one **take over** the gate that another just left. When a traveler asks the way, click their gate, or type its letter and number. P or Escape pauses.
 
-A week has five days, and a day has two more questions than travelers. Everyone asks at least once, in an order that's drawn afresh each day. Anyone may ask again, but never twice running. If you get at most one answer wrong, you've kept that day's group current, and tomorrow's has one more traveler. Otherwise it has one fewer. Groups run from 2 to 8.
+A week has five days, and a day has two more questions than travelers. Everyone asks at least once, in an order that's drawn afresh each day. Anyone may ask again, but never twice running. If you get at most one answer wrong, you've kept that day's group current, and tomorrow's has one more traveler. Otherwise it has one fewer. Groups run from 2 to 8. The evening says how many flights you kept, or after a lost day, how many different travelers you sent wrong.
 
 A kept day counts for the travelers that you never sent to a wrong gate: the whole group, or one fewer after a slip. A lost day counts for nothing. The report, the copied result and your record all use the largest such count. It's "at least" that many, unless you lost a day with that many flights or more. A record that was saved under an earlier way of counting stands.
 
@@ -73,7 +73,7 @@ The planner panics if the script refuses an announcement that it has proposed, o
 - That someone who tracks exactly 3 flights and guesses the rest, starting from 3, is told 3 in at least 70% of weeks, and 5 or more in under 5%.
 - That a week can always be finished, whatever was pressed before.
 - How long each pace is, and how long the opening board and a verdict stay.
-- The comparison with luck, when the report says "at least", and when it calls a week a record.
+- The evening's sentence, the comparison with luck, when the report says "at least", and when it calls a week a record.
 - That nothing on the sign is cut off or covered, in windows from 320 to 2560 pixels wide and at least 280 high, at the browser's usual text size.
 - The page. Its tests use a player that reads only the sign, and shares no code with the game. It gets a whole week right, and the report, chart and table are compared with what it heard and answered. It also gets a day right when every announcement and verdict is interrupted, by the pause button, the P key, a hidden tab or a lost focus. Other tests cover keys, records and small screens.
 

@@ -149,6 +149,18 @@ pub fn Day.flights_kept(self) -> Size? {
   kept
 }
 
+// How many different travelers were sent to a wrong gate.
+pub fn Day.flights_lost(self) -> Size {
+  claim result == range_list(0, @group_size()).count(flight => was_lost(self, flight))
+
+  var lost = 0
+  for flight in 0..@group_size() {
+    if @was_sent_wrong(flight) { lost += 1 }
+  }
+
+  lost
+}
+
 fn Day.was_sent_wrong(self, flight: Flight) -> Bool {
   @answers.any(answer => answer.flight == flight and answer.verdict != :right)
 }

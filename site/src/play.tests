@@ -21,16 +21,17 @@ test "the evening sums up the day, and says how large tomorrow's group is" {
   expect player.heading() == "Monday is over" and player.tab.is_visible("2 of 5 right")
   expect player.marks_in(".sign")
     == ["Right", "Outdated gate", "Someone else's gate", "Invention", "Right"]
-  expect player.sentence() == "3 flights got away from you. Tomorrow's group has 2."
+  lost = Set.of(player.answers[1..4].map(((city, _)) => city)).size
+  expect player.sentence() == "{lost} of 3 flights got away from you. Tomorrow's group has 2."
   expect player.tab.count(css(".walker.away, .gate.lit")) == 0
 
   player.tab.click("On to Tuesday")
   player.play_day([:previous, :right, :right, :previous])
-  expect player.sentence() == "2 flights got away from you. Tomorrow's group has 2 again."
+  expect player.sentence() == "2 of 2 flights got away from you. Tomorrow's group has 2 again."
 
   player.tab.click("On to Wednesday")
   player.play_day([:right, :right, :previous, :right])
-  expect player.sentence() == "You kept 2 flights current. Tomorrow's group has 3."
+  expect player.sentence() == "You kept 1 of 2 flights current. Tomorrow's group has 3."
 
   player.tab.click("On to Thursday")
   expect player.tab.texts(css(".calendar .lost")) == ["Mon", "Tue"]
@@ -41,6 +42,30 @@ test "two wrong answers in a group of eight lose two flights, and not all eight"
   var player = new_player(size: 8)
   player.play_day(with_slips(2, 8))
   expect player.sentence() == "2 of 8 flights got away from you. Tomorrow's group has 7."
+}
+
+test "a traveler who's sent wrong twice loses the day, but only one flight" {
+  var player = new_player(size: 2)
+  player.play_day([:previous, :right, :previous, :right])
+  expect player.sentence() == "1 of 2 flights got away from you. Tomorrow's group has 2 again."
+}
+
+test "the evenings and the report count a week in the same way" {
+  var player = new_player(size: 3)
+  for (size, wrong, sentence) in [
+    (3, 0, "You kept 3 flights current. Tomorrow's group has 4."),
+    (4, 1, "You kept 3 of 4 flights current. Tomorrow's group has 5."),
+    (5, 2, "2 of 5 flights got away from you. Tomorrow's group has 4."),
+    (4, 0, "You kept 4 flights current. Tomorrow's group has 5."),
+    (5, 1, "You kept 4 of 5 flights current."),
+  ] {
+    player.play_day(with_slips(wrong, size))
+    expect player.sentence() == sentence
+    player.leave_evening()
+  }
+
+  expect player.tab.texts(css("h1")) == ["You can keep 4 flights current"]
+  expect player.tab.texts(css(".stub dd"))[0] == "27 of 31"
 }
 
 test "pressing Enter twice in the evening doesn't skip tomorrow's board" {

@@ -116,6 +116,7 @@ test "a traveler who was sent wrong isn't counted, even if they ask again and ar
   var player = new_player(size: 5)
   player.play_day([:previous, :right, :right, :right, :right, :right, :right])
   expect player.answers[1..].any(((city, _)) => city == player.answers[0].0)
+  expect player.sentence() == "You kept 4 of 5 flights current. Tomorrow's group has 6."
   player.end_week()
   tab = player.tab
   expect tab.texts(css("h1")) == ["You can keep at least 4 flights current"]

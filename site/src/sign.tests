@@ -1,6 +1,6 @@
 import test_tabs { BrowserTab, css }
 import ./cast
-import ./player { Pick, Player, new_player }
+import ./player { Pick, Player, new_player, with_slips }
 
 with test_tabs
 
@@ -84,4 +84,12 @@ test "each verdict, and the longest day's summary, can be read in any window" {
   }
 
   expect player.heading() == "Monday is over" and misfits(player) == []
+}
+
+test "the evening's longest sentences can be read in any window" {
+  set_time_limit(120s)
+  (size, wrong) = each((8, 1), (2, 2))
+  var player = new_player(size: size)
+  player.play_day(with_slips(wrong, size))
+  expect player.sentence().ends_with(" again.") and misfits(player) == []
 }

@@ -38,10 +38,10 @@ pub fn flights(count: Size) -> Text { count.with_noun("flight", "flights") }
 
 pub fn evening(week: Week) -> Text {
   size = week.today.group_size()
-  result = if week.today.was_kept_current() {
-    "You kept {size} flights current."
-  } else {
-    "{size} flights got away from you."
+  result = match week.today.flights_kept() {
+    some(kept) if kept == size => "You kept {size} flights current."
+    some(kept) => "You kept {kept} of {size} flights current."
+    none => "{week.today.flights_lost()} of {size} flights got away from you."
   }
 
   if week.is_last_day() { return result }
