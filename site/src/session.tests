@@ -210,3 +210,10 @@ test "each week is a different one" {
   player.read_departures()
   expect player.gates != first_week
 }
+
+test "the browser asks before a reload throws a week away" {
+  var player = new_player()
+  player.begin_day()
+  player.tab.reload()
+  expect player.tab.browser_messages() == ["Leave site?"]
+}
