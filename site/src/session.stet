@@ -62,6 +62,9 @@ task pause_when_away {
 fn watch_for_absence() {
   // A test's tab loses the focus whenever it's hidden, so no test would miss the first of these.
   claim before Window.wait_for(events) { events.has("visibilitychange") and events.has("blur") }
+
+  // Timers run out while the browser asks whether to leave, so that counts as being away too.
+  claim before Window.wait_for(events) { events.has("beforeunload") }
   claim after Window.wait_for(_) returned _ { Game.note_absence called }
 
   await Window.wait_for(["visibilitychange", "blur"])

@@ -1,4 +1,4 @@
-import test_tabs { becomes_true, css, role, wait }
+import test_tabs { becomes_true, css, open_tab, role, wait }
 import ./player { Pick, Player, all_day, new_player }
 
 with test_tabs
@@ -55,7 +55,7 @@ test "a question waits in a hidden tab without a pause" {
   expect not player.tab.is_visible(role(:dialog)) and player.heading() == "Question 1 of 5"
 }
 
-type Interruption = pause_button | pause_key | hidden_tab | lost_focus
+type Interruption = pause_button | pause_key | hidden_tab | lost_focus | asked_to_leave
 
 // Goes away for twice as long as any scene lasts, and comes back to a game that has to be paused.
 fn interrupt(player: Player, how: Interruption) {
@@ -65,6 +65,7 @@ fn interrupt(player: Player, how: Interruption) {
     :pause_key => tab.press("p")
     :hidden_tab => tab.hide()
     :lost_focus => leave_window(player)
+    :asked_to_leave => begin_to_leave(player)
   }
 
   wait(10s)
@@ -75,6 +76,10 @@ fn interrupt(player: Player, how: Interruption) {
 
 // Tab, at the page's last control, moves the focus out to the browser's own toolbar.
 fn leave_window(player: Player) { player.tab.press_in("Gate B6", "tab") }
+
+// A test's tab always agrees to leave, so this only sends the event that comes before the browser
+// asks. test/stay.py answers the real question.
+fn begin_to_leave(player: Player) { player.tab.fire_event(css("main"), "beforeunload") }
 
 test "no announcement goes by once the window has lost the focus" {
   var player = new_player()
@@ -103,7 +108,7 @@ test "a question waits without a pause when the window loses the focus" {
 
 test "someone who's interrupted at every turn still sees each announcement in full" {
   set_time_limit(120s)
-  how = each(Interruption.pause_button, :pause_key, :hidden_tab, :lost_focus)
+  how = each(Interruption.pause_button, :pause_key, :hidden_tab, :lost_focus, :asked_to_leave)
   delays = [0s, 1100ms, 1800ms]
   var player = new_player(size: 2), changes = 0
   player.begin_day()
@@ -216,4 +221,58 @@ test "the browser asks before a reload throws a week away" {
   player.begin_day()
   player.tab.reload()
   expect player.tab.browser_messages() == ["Leave site?"]
+}
+
+type Stage =
+  | first_screen
+  | opening
+  | announcement
+  | question
+  | outcome
+  | evening
+  | report
+  | home_again
+
+fn player_at(stage: Stage) -> Player {
+  if stage == :first_screen {
+    tab = open_tab("/")
+    tab.click("Sprint")
+    return Player { tab }
+  }
+
+  var player = new_player(size: 2)
+  if stage is :announcement | :question | :outcome { player.begin_day() }
+  if stage == :question { _ = player.await_question() }
+  if stage == :outcome { _ = player.answer(:right) }
+  if stage is :evening | :report | :home_again { player.play_day(all_day(:right, 2)) }
+  if stage is :report | :home_again { player.end_week() }
+  if stage == :home_again { player.tab.click("Play another week") }
+  player
+}
+
+test "the browser asks before the page is left just while a week is being played, paused or not" {
+  set_time_limit(120s)
+  stage = each(Stage.all)
+  tab = player_at(stage).tab
+  is_playing = stage is not :first_screen | :report | :home_again
+  if is_playing and each(false, true) { tab.click("Pause") }
+  if each(true, false) { tab.reload() } else { tab.visit("/") }
+  expect tab.browser_messages() == List.filled(Int(is_playing), "Leave site?")
+}
+
+test "someone who chooses to stay loses nothing" {
+  var player = new_player()
+  player.play_day(all_day(:right, 3))
+  player.leave_evening()
+  player.begin_day()
+  player.hear_change()
+  (heading, sentence) = (player.heading(), player.sentence())
+  expect heading.starts_with("Change 2 ")
+  wait(1500ms)
+  interrupt(player, :asked_to_leave)
+  wait(1900ms)
+  expect player.heading() == "{heading} Same one again" and player.sentence() == sentence
+
+  player.end_week()
+  expect player.tab.texts(css(".days h3")) == ["Monday"]
 }
