@@ -5,7 +5,7 @@ A memory game in a web page. You mind a tour group whose flights keep being move
 It's written in Stet, whose pages are experimental, and it has only been tried in Chromium. These need Node 22.15 or later.
 
     stet run --watch    # serves it at http://127.0.0.1:8080
-    stet test
+    stet test --scripts # test/stay.py needs Python 3.10 and Chromium
     stet prove
     stet release        # writes the site to site/dist
 
@@ -27,7 +27,7 @@ A week has five days, and a day has two more questions than travelers. Everyone 
 
 A kept day counts for the travelers that you never sent to a wrong gate: the whole group, or one fewer after a slip. A lost day counts for nothing. The report, the copied result and your record all use the largest such count. It's "at least" that many, unless you lost a day with that many flights or more. A record that was saved under an earlier way of counting stands.
 
-The report also sorts your wrong answers, and replays each day as a chart. Your settings and your record at each pace are saved in the browser. A week in progress isn't, so a reload ends it.
+The report also sorts your wrong answers, and replays each day as a chart. Your settings and your record at each pace are saved in the browser. A week isn't saved, and nor is its report. So while a week is being played, paused or not, the browser asks before the page is reloaded, closed or left. If you stay, you lose nothing. It doesn't ask on the first screen or the report.
 
 ## Where the brief was silent
 
@@ -36,7 +36,7 @@ The report also sorts your wrong answers, and replays each day as a chart. Your 
 - Only a flight that has moved is asked about, so each question has an old answer to resist.
 - There are usually more gates to invent than old ones to remember, so counts alone would mislead. The report only calls a kind of mistake a habit if you made three or more mistakes, and that kind is at least two standard deviations above blind guessing at those same questions. This is a game, and not a clinical test.
 - The right gate is shown after each answer. Whose gate you chose is kept for the report.
-- If you pause, hide the tab or leave the window during an announcement, it's shown again in full, and marked as a repeat.
+- If you pause, hide the tab, leave the window or are asked whether to leave during an announcement, the game waits for you to resume. It's then shown again in full, and marked as a repeat.
 - If you end a week early, the unfinished day is left out of the report.
 
 ## The rules, and how they're checked
@@ -47,7 +47,7 @@ These hold for every week that could be played. They don't say that the code nev
 
 - **Each flight has exactly one current gate, and no two share one** (board.stet).
 - **Every answer follows from the announcements.** After the opening board, only an announcement changes a gate, and just as it says. A takeover comes straight after the announcement that emptied its gate, never after a question (script.stet). A day skips nothing. Each question that it has passed has exactly one answer, which is judged by the gates as they then stood and never changes (day.stet).
-- **No announcement goes by unshown** (game.stet). A week stands still while it's paused or another screen is up, unless a new week replaces it. No click or key moves past an announcement. It ends when the pace's whole time has passed without a pause, and after a pause it's marked as a repeat. Once the tab is hidden or the window loses the focus, no time that passes moves the week on until the player's next move. The page starts an announcement's time only after the browser has given it a frame (session.stet), and nothing else can tell the game that time has passed (app.stet).
+- **No announcement goes by unshown** (game.stet). A week stands still while it's paused or another screen is up, unless a new week replaces it. No click or key moves past an announcement. It ends when the pace's whole time has passed without a pause, and after a pause it's marked as a repeat. Once the tab is hidden, the window loses the focus or the browser is about to ask whether to leave, no time that passes moves the week on until the player's next move. The page starts an announcement's time only after the browser has given it a frame (session.stet), and nothing else can tell the game that time has passed (app.stet).
 - **Each of the player's moves comes only from its own control** (app.stet): starting a week, dismissing the opening board, choosing a gate, going on to the next day and resuming. Only resuming or a new week ends a pause (game.stet).
 - **A question is only about a flight whose previous gate is nobody's current gate** (script.stet).
 - **Every flight that's counted for you was asked about that day, and you never sent its traveler to a wrong gate.** A kept day counts for all such flights (day.stet), which is the whole group, or one fewer after a slip (week.stet). The number that you can keep current is the largest of those counts (findings.stet).
@@ -60,7 +60,7 @@ These hold for every week that could be played. They don't say that the code nev
 ### Where the proofs stop
 
 - **At the screen.** No claim says what's drawn. That the sign shows the game's announcement, and that the report shows the findings for the finished days, is only tested. So is that each control waits for a click or a key, and passes on the gate that was chosen.
-- **At the browser.** It's trusted to report a hidden tab or a lost focus, and to keep time. That the page keeps listening for those, starts a timer for each scene, and waits as long as it says (`let_pass`), is only tested. The claims in session.stet and app.stet also assume Stet's model of a page, which is experimental. A window that's covered but still has the focus isn't noticed.
+- **At the browser.** It's trusted to report a hidden tab, a lost focus or an attempt to leave, and to keep time. That the page keeps listening for those, starts a timer for each scene, and waits as long as it says (`let_pass`), is only tested. The claims in session.stet and app.stet also assume Stet's model of a page, which is experimental. A window that's covered but still has the focus isn't noticed.
 - **At storage.** That a record is saved, with the week's own pace, and read back is only tested. Records that can't be read count as none, and one can be lost if two tabs save within a few milliseconds.
 
 ### Checked as it runs
@@ -72,10 +72,11 @@ The planner panics if the script refuses an announcement that it has proposed, o
 - That the planner always finishes and never panics, uses all three kinds of announcement, lets any traveler ask at any turn or ask again, asks about each flight as often over many days, and hardly ever asks about the flight that has only just moved.
 - That someone who tracks exactly 3 flights and guesses the rest, starting from 3, is told 3 in at least 70% of weeks, and 5 or more in under 5%.
 - That a week can always be finished, whatever was pressed before.
+- That the browser asks before a week is left, and at no other time. test/stay.py reloads, goes Back and closes the tab in Chromium, and stays each time.
 - How long each pace is, and how long the opening board and a verdict stay.
 - The evening's sentence, the comparison with luck, when the report says "at least", and when it calls a week a record.
 - That nothing on the sign is cut off or covered, in windows from 320 to 2560 pixels wide and at least 280 high, at the browser's usual text size.
-- The page. Its tests use a player that reads only the sign, and shares no code with the game. It gets a whole week right, and the report, chart and table are compared with what it heard and answered. It also gets a day right when every announcement and verdict is interrupted, by the pause button, the P key, a hidden tab or a lost focus. Other tests cover keys, records and small screens.
+- The page. Its tests use a player that reads only the sign, and shares no code with the game. It gets a whole week right, and the report, chart and table are compared with what it heard and answered. It also gets a day right when every announcement and verdict is interrupted, by the pause button, the P key, a hidden tab, a lost focus or an attempt to leave. Other tests cover keys, records and small screens.
 
 No test listens to the chimes. The page hasn't been tried with a screen reader.
 
@@ -90,4 +91,4 @@ It's in site/src. Most views have a .css file beside them.
 | app, welcome, play, sign, terminal, report, replay, routes, share | The screens |
 | figure, scenery, flaps, notice, marks, wording | Drawings and sentences that they share |
 
-Of Stet's parts, it uses the look, icons, dialog, tabs, shortcuts and data_table. A gate is typed as two separate shortcuts, since a two-key sequence times out while the player thinks. The day-by-day strip is a plain list and not a data_table, as it's a picture of the group's size whose order mustn't change.
+Of Stet's parts, it uses the look, icons, dialog, tabs, shortcuts, data_table and the router's `ask_before_leaving`. A gate is typed as two separate shortcuts, since a two-key sequence times out while the player thinks. The day-by-day strip is a plain list and not a data_table, as it's a picture of the group's size whose order mustn't change.

@@ -166,8 +166,8 @@ pub fn Game.resume(edit self) {
   @showing += 1
 }
 
-// The tab has been hidden, or the window has lost the focus. Only an announcement or an outcome
-// goes by without the player, so the rest need no pause.
+// The tab has been hidden, the window has lost the focus, or the browser is asking whether to
+// leave. Only an announcement or an outcome goes by without the player, so the rest need no pause.
 pub fn Game.note_absence(edit self) {
   claim not moves_by_itself(self)
 

@@ -1,4 +1,5 @@
 // The game that's being played, and the clock that moves it along.
+import router
 import ./board { Gate }
 import ./cast { group_for }
 import ./day { Answer }
@@ -53,6 +54,13 @@ pub fn pause() { @current.pause() }
 
 pub fn resume() { @current.resume() }
 
+// A week isn't saved. Browsers use their own words for this question, whenever the page would go.
+task ask_before_leaving {
+  run while @screen == :playing
+
+  await router.ask_before_leaving("Leave, and lose this week?")
+}
+
 task pause_when_away {
   run while @screen == :playing
 
@@ -67,7 +75,7 @@ fn watch_for_absence() {
   claim before Window.wait_for(events) { events.has("beforeunload") }
   claim after Window.wait_for(_) returned _ { Game.note_absence called }
 
-  await Window.wait_for(["visibilitychange", "blur"])
+  await Window.wait_for(["visibilitychange", "blur", "beforeunload"])
   @current.note_absence()
 }
 
