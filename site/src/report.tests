@@ -188,3 +188,11 @@ test "the result can be copied for a friend" {
   wait(3s)
   expect tab.is_visible("Copy my result")
 }
+
+test "someone who loses with two travelers at Stroll isn't told to go slower or smaller" {
+  var player = new_player(size: 2, pace: "Stroll")
+  player.play_day(all_day(:previous, 2))
+  player.end_week()
+  expect player.tab.texts(css("h1 + p"))
+    == ["Every day had two or more wrong answers. Picture each traveler standing at their gate."]
+}
