@@ -27,7 +27,7 @@ A week has five days, and a day has two more questions than travelers. Everyone 
 
 A kept day counts for the travelers that you never sent to a wrong gate: the whole group, or one fewer after a slip. A lost day counts for nothing. The report, the copied result and your record all use the largest such count. It's "at least" that many, unless you lost a day with that many flights or more. A record that was saved under an earlier way of counting stands.
 
-The report also sorts your wrong answers, and replays each day as a chart. Your settings and your record at each pace are saved in the browser. A week isn't saved, and nor is its report. So while a week is being played, paused or not, the browser asks before the page is reloaded, closed or left. If you stay, you lose nothing. It doesn't ask on the first screen or the report.
+The report also sorts your wrong answers, and replays each day as a chart. It suggests a slower or quicker pace only if there is one, a smaller group only if no finished day had 2, and a larger group only if none had 8. Your settings and your record at each pace are saved in the browser. A week isn't saved, and nor is its report. So while a week is being played, paused or not, the browser asks before the page is reloaded, closed or left. If you stay, you lose nothing. It doesn't ask on the first screen or the report.
 
 ## Where the brief was silent
 
@@ -74,7 +74,7 @@ The planner panics if the script refuses an announcement that it has proposed, o
 - That a week can always be finished, whatever was pressed before.
 - That the browser asks before a week is left, and at no other time. test/stay.py reloads, goes Back and closes the tab in Chromium, and stays each time.
 - How long each pace is, and how long the opening board and a verdict stay.
-- The evening's sentence, the comparison with luck, when the report says "at least", and when it calls a week a record.
+- The evening's sentence, the advice, the comparison with luck, when the report says "at least", and when it calls a week a record.
 - That nothing on the sign is cut off or covered, in windows from 320 to 2560 pixels wide and at least 280 high, at the browser's usual text size.
 - The page. Its tests use a player that reads only the sign, and shares no code with the game. It gets a whole week right, and the report, chart and table are compared with what it heard and answered. It also gets a day right when every announcement and verdict is interrupted, by the pause button, the P key, a hidden tab, a lost focus or an attempt to leave. Other tests cover keys, records and small screens.
 
@@ -86,7 +86,7 @@ It's in site/src. Most views have a .css file beside them.
 
 | Files | What they have |
 |-|-|
-| board, verdict, script, planner, day, week, game, findings, record_book, cast | The rules, with no vars or views |
+| board, verdict, script, planner, day, week, game, findings, advice, record_book, cast | The rules, with no vars or views |
 | session, settings, records, keys, sound | The state, the clock and the input |
 | app, welcome, play, sign, terminal, report, replay, routes, share | The screens |
 | figure, scenery, flaps, notice, marks, wording | Drawings and sentences that they share |

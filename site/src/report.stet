@@ -38,7 +38,7 @@ view BoardingPass(days: List<Day>) {
     <div class="result">
       <p class="eyebrow">"Your report"</p>
       <h1 id="report" tabindex="-1" autofocus>{wording.capacity(days)}</h1>
-      <p>{wording.capacity_detail(days)}</p>
+      <p>{wording.capacity_detail(days, session.pace)}</p>
       if @capacity is some(size) and record_to_beat(size) is some(record) {
         <p class="stamp" class.beaten={size > record}>
           if size > record { "New record, up from {record}" } else { "Your record is {record}" }
@@ -74,7 +74,7 @@ view Mistakes(days: List<Day>) {
     <h2>"Do old answers trip you?"</h2>
     <p class="diagnosis">
       <strong>{wording.diagnosis(@diagnosis)}</strong>
-      " {wording.diagnosis_detail(@diagnosis, days)}"
+      " {wording.diagnosis_detail(@diagnosis, days, session.pace)}"
     </p>
     <ul class="kinds">
       for kind in mistakes key kind.name {

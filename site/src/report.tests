@@ -1,4 +1,4 @@
-import test_tabs { css, wait }
+import test_tabs { css, open_tab, wait }
 import ./player { Pick, Player, all_day, new_player, with_slips }
 
 with test_tabs
@@ -195,4 +195,26 @@ test "someone who loses with two travelers at Stroll isn't told to go slower or 
   player.end_week()
   expect player.tab.texts(css("h1 + p"))
     == ["Every day had two or more wrong answers. Picture each traveler standing at their gate."]
+}
+
+test "the advice reads as a sentence, however much of it is left" {
+  (size, pace, pick, advice) = each(
+    (3, "Brisk", Pick.previous, "Try a slower pace or a smaller group, and picture each traveler"),
+    (2, "Brisk", Pick.previous, "answers. Try a slower pace, and picture each traveler"),
+    (3, "Brisk", Pick.right, "right gate. Try a larger group or a quicker pace."),
+    (3, "Sprint", Pick.right, "right gate. Try a larger group."),
+  )
+  var player = new_player(size: size, pace: pace)
+  player.play_day(all_day(pick, size))
+  player.end_week()
+  expect player.tab.has_text(css(".report"), advice)
+}
+
+test "a flawless day of eight at Sprint gets no advice, even if another tab has changed the pace" {
+  var player = new_player(size: 8, pace: "Sprint")
+  open_tab("/").click("Stroll")
+  player.play_day(all_day(:right, 8))
+  player.end_week()
+  expect player.tab.texts(css(".diagnosis"))
+    == ["Nothing tripped you. Every traveler got to the right gate."]
 }

@@ -1,8 +1,10 @@
 // The sentences that tell the player what has happened.
+import ./advice { suggest }
 import ./board { Announcement, Board, gate_name }
 import ./cast { Traveler }
 import ./day { Answer, Day }
 import ./findings { Diagnosis }
+import ./settings { Pace }
 import ./verdict { Verdict }
 import ./week { Week }
 
@@ -55,13 +57,18 @@ pub fn capacity(days: [Day]) -> Text {
   "You can keep {if is_limit_found { "" } else { "at least " }}{flights(best)} current"
 }
 
-pub fn capacity_detail(days: [Day]) -> Text {
-  if findings.capacity(days) is none {
-    "Every day had two or more wrong answers. Try a slower pace or a smaller group, and picture each "
-      + "traveler standing at their gate."
-  } else {
-    "That's the most travelers you never sent to a wrong gate, in a day with at most one wrong answer."
+pub fn capacity_detail(days: [Day], pace: Pace) -> Text {
+  if findings.capacity(days) is not none {
+    return "That's the most travelers you never sent to a wrong gate, in a day with at most one "
+      + "wrong answer."
   }
+
+  lead = match suggest([:slower_pace, :smaller_group], days, pace) {
+    some(easier) => "Try {easier}, and picture"
+    none => "Picture"
+  }
+
+  "Every day had two or more wrong answers. {lead} each traveler standing at their gate."
 }
 
 pub table meaning(verdict: Verdict) -> Str {
@@ -80,10 +87,13 @@ pub table diagnosis(found: Diagnosis) -> Str {
   :no_pattern            => "No clear sign of it."
 }
 
-pub fn diagnosis_detail(found: Diagnosis, days: [Day]) -> Text {
+pub fn diagnosis_detail(found: Diagnosis, days: [Day], pace: Pace) -> Text {
   wrong = findings.mistake_count(days)
   match found {
-    :flawless => "Every traveler got to the right gate. Try a larger group or a quicker pace."
+    :flawless => {
+      advice = suggest([:larger_group, :quicker_pace], days, pace).map(harder => " Try {harder}.")
+      "Every traveler got to the right gate.{advice else ""}"
+    }
     :too_few_to_tell => {
       "You gave only {wrong.with_noun("wrong answer", "wrong answers")}, and it takes at least "
         + "{findings.fewest_telling_mistakes} to show a habit."
