@@ -1,5 +1,5 @@
 import test_tabs { css, open_tab, role, wait }
-import ./player { Player, new_player }
+import ./player { Player, all_day, new_player }
 
 with test_tabs
 
@@ -87,6 +87,20 @@ test "the first screen and the report fit a phone" {
   player.tab.click("Play another week")
   player.tab.click("8")
   expect not player.tab.overflows_horizontally(css("html"))
+}
+
+fn largest_report() -> Player {
+  var player = new_player(size: 8)
+  player.play_day(all_day(:previous, 8))
+  player.end_week()
+  player
+}
+
+test "the report on a day of eight fits a tablet" {
+  set_time_limit(120s)
+  tab = largest_report().tab
+  tab.resize(800, 1280)
+  expect not tab.overflows_horizontally(css("html"))
 }
 
 test "clicking about at random breaks nothing" {
