@@ -103,6 +103,18 @@ test "the report on a day of eight fits a tablet" {
   expect not tab.overflows_horizontally(css("html"))
 }
 
+test "nothing spills out of the largest report's panels, at any width" {
+  set_time_limit(120s)
+  tab = largest_report().tab
+  var misfits = List<Int>()
+  for width in 320..=1280 by 16 {
+    tab.resize(width, 800)
+    if tab.overflows_horizontally(css("html, .report section, .days li")) { misfits.push(width) }
+  }
+
+  expect misfits == []
+}
+
 test "clicking about at random breaks nothing" {
   set_time_limit(120s)
   var player = new_player()
