@@ -75,7 +75,7 @@ The planner panics if the script refuses an announcement that it has proposed, o
 - That the browser asks before a week is left, and at no other time. test/stay.py reloads, goes Back and closes the tab in Chromium, and stays each time.
 - How long each pace is, and how long the opening board and a verdict stay.
 - The evening's sentence, the advice, the comparison with luck, when the report says "at least", and when it calls a week a record.
-- That nothing on the sign is cut off or covered, in windows from 320 to 2560 pixels wide and at least 280 high, at the browser's usual text size.
+- That nothing on the sign is cut off or covered, in windows from 320 to 2560 pixels wide and at least 280 high, at the browser's usual text size, and that nothing spills out of the report.
 - The page. Its tests use a player that reads only the sign, and shares no code with the game. It gets a whole week right, and the report, chart and table are compared with what it heard and answered. It also gets a day right when every announcement and verdict is interrupted, by the pause button, the P key, a hidden tab, a lost focus or an attempt to leave. Other tests cover keys, records and small screens.
 
 No test listens to the chimes. The page hasn't been tried with a screen reader.

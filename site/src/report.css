@@ -76,18 +76,22 @@ dd { font-size: 1.25rem; font-weight: 700; }
 .luck .track span { background: #6b779b; }
 
 .days { display: grid; gap: 0.4rem; }
-.days li { grid-template-columns: 6.5rem 1fr 7.5rem 13rem; align-items: center; padding-block: 0.4rem; }
+.days li { grid-template-columns: 6.5rem 1fr 7.5rem 15rem; align-items: center; padding-block: 0.4rem; }
 .days p { color: #ff9a9a; }
 .days .kept p { color: #5fdc92; }
 .days li > :global(.marks) { justify-content: start; }
-.faces { display: flex; gap: 0.25rem; }
+.faces { display: flex; flex-wrap: wrap; gap: 0.25rem; }
+
+/* Below this, a row has no room for eight faces beside ten badges. */
+@media (max-width: 58rem) {
+  .days li { grid-template-columns: 1fr auto; padding: 0.6rem; }
+  .days p { grid-area: 1 / 2; }
+  .faces, .days li > :global(.marks) { grid-column: 1 / -1; --portrait: 1.9rem; }
+}
 
 @media (max-width: 48rem) {
   .pass { grid-template-columns: minmax(0, 1fr); }
   .result, .stub { padding: 1rem; }
   .result { position: relative; border-left: 0; border-top: 0.6rem solid var(--yellow); }
   .stub { border-left: 0; border-top: 2px dashed #b9ad90; }
-  .days li { grid-template-columns: 1fr auto; padding: 0.6rem; }
-  .days p { grid-area: 1 / 2; }
-  .faces, .days li > :global(.marks) { grid-column: 1 / -1; --portrait: 1.9rem; }
 }
