@@ -1,5 +1,5 @@
 import test_tabs { BrowserTab, css, role }
-import ./player { Pick, new_player }
+import ./player { Pick, all_day, new_player }
 import ./report { play_mixed_week }
 
 with test_tabs
@@ -96,4 +96,15 @@ test "the replay opens at the worst day, and can follow one flight" {
   tab.click(role(:button, city))
   tab.click("Mon")
   expect tab.count(css(".route")) == 3 and tab.count(css(".faded")) == 0
+}
+
+test "sorting by question puts the tenth after the ninth" {
+  var player = new_player(size: 8)
+  player.play_day(all_day(:right, 8))
+  player.end_week()
+  in_order = List.filled_by(10, at => "Q{at + 1}")
+  for expected in [in_order, in_order.reversed()] {
+    player.tab.click(role(:button, "Question"))
+    expect player.tab.texts(css("tbody tr > :first-child")) == expected
+  }
 }
