@@ -4,20 +4,10 @@ A memory game in a web page. You mind a tour group whose flights keep being move
 
 It's written in Stet, whose pages are experimental, and it has only been tried in Chromium. These need Node 22.15 or later.
 
-    stet run --watch    # serves it at http://127.0.0.1:8080
-    stet test --scripts # test/stay.py needs Python 3.10 and Chromium
+    stet run --watch       # serves it at http://127.0.0.1:8080
+    stet test --scripts    # test/stay.py also needs Python 3.10 and Chromium
     stet prove
-    stet release        # writes the site to site/dist
-
-## Questions for the owner
-
-The brief doesn't settle these. The first needs an answer before a release.
-
-1. **Should the report's number of flights be stricter?** It's the largest group that was kept for a day. But a day forgives one wrong answer, and the same traveler can ask again, so a day of 8 flights asks about 5.6 of them on average. A simulated player who tracks exactly 3 flights, and guesses the rest, is told 3 in 4% of weeks, 4 in 50%, and 5 or more in 46%. Counting only flawless days would give 3 about half the time. If everyone also asked in turn, it would be about 80%, but a flight could be forgotten once it had asked. Both are harder on someone who makes an odd slip.
-2. **Should a week survive a reload?** A reload or Back loses the week and its report without warning, and only the records stay. The page could ask before it's left, or save the finished days.
-3. **Is a flight's older gate "someone else's" once another flight has it?** It is now, since only the previous gate has to be empty at a question. For simulated players whose mistakes were all old gates, that put 9% to 29% of them in the wrong column, though over 97% were still told that old answers trip them. Questions could instead wait until all of a flight's old gates are empty, which would leave fewer to choose from.
-4. **Is it enough to pause for a hidden tab or a lost focus?** Announcements go by behind a window that covers the game without taking the focus, unless the browser calls the tab hidden. A button to see the last one again would cover that, and make the game easier.
-5. **Does it matter that a record can be lost** if two tabs save within a few milliseconds? Saving each pace and size under its own key would prevent it, and means converting the saved records.
+    stet release           # writes the site to site/dist
 
 ## How to play
 
@@ -27,7 +17,7 @@ A week has five days, and a day has two more questions than travelers. Everyone 
 
 A kept day counts for the travelers that you never sent to a wrong gate: the whole group, or one fewer after a slip. A lost day counts for nothing. The report, the copied result and your record all use the largest such count. It's "at least" that many, unless you lost a day with that many flights or more. A record that was saved under an earlier way of counting stands.
 
-The report also sorts your wrong answers, and replays each day as a chart. It suggests a slower or quicker pace only if there is one, a smaller group only if no finished day had 2, and a larger group only if none had 8. Your settings and your record at each pace are saved in the browser. A week isn't saved, and nor is its report. So while a week is being played, paused or not, the browser asks before the page is reloaded, closed or left. If you stay, you lose nothing. It doesn't ask on the first screen or the report.
+The report also sorts your wrong answers, and replays each day as a chart. It suggests a slower or quicker pace only if there is one, a smaller group only if no finished day had 2, and a larger group only if none had 8. Your settings and your record at each pace are saved in the browser. A week isn't, so while one is being played, paused or not, the browser asks before the page is reloaded, closed or left. If you stay, you lose nothing. It doesn't ask on the first screen or the report.
 
 ## Where the brief was silent
 
@@ -36,8 +26,14 @@ The report also sorts your wrong answers, and replays each day as a chart. It su
 - Only a flight that has moved is asked about, so each question has an old answer to resist.
 - There are usually more gates to invent than old ones to remember, so counts alone would mislead. The report only calls a kind of mistake a habit if you made three or more mistakes, and that kind is at least two standard deviations above blind guessing at those same questions. This is a game, and not a clinical test.
 - The right gate is shown after each answer. Whose gate you chose is kept for the report.
-- If you pause, hide the tab, leave the window or are asked whether to leave during an announcement, the game waits for you to resume. It's then shown again in full, and marked as a repeat.
+- If you pause, hide the tab, leave the window or are asked whether to leave during an announcement, the game pauses. When you resume, the announcement is shown again in full, and marked as a repeat.
 - If you end a week early, the unfinished day is left out of the report.
+
+## Limits
+
+- Only your settings and records are saved. If you agree to leave, the week and its report are gone. That's also so if the browser crashes, or doesn't ask, as a phone's may not.
+- A window that's covered but keeps the focus doesn't pause, so announcements go by behind it.
+- Two tabs that save at the same instant may lose a record.
 
 ## The rules, and how they're checked
 
@@ -59,9 +55,9 @@ These hold for every week that could be played. They don't say that the code nev
 
 ### Where the proofs stop
 
-- **At the screen.** No claim says what's drawn. That the sign shows the game's announcement, and that the report shows the findings for the finished days, is only tested. So is that each control waits for a click or a key, and passes on the gate that was chosen.
-- **At the browser.** It's trusted to report a hidden tab, a lost focus or an attempt to leave, and to keep time. That the page keeps listening for those, starts a timer for each scene, and waits as long as it says (`let_pass`), is only tested. The claims in session.stet and app.stet also assume Stet's model of a page, which is experimental. A window that's covered but still has the focus isn't noticed.
-- **At storage.** That a record is saved, with the week's own pace, and read back is only tested. Records that can't be read count as none, and one can be lost if two tabs save within a few milliseconds.
+- **At the screen.** No claim says what's drawn. That the sign shows the game's announcement, and that the report and the copied result show the findings for the finished days, is only tested. So is that each control waits for a click or a key, and passes on the gate that was chosen.
+- **At the browser.** It's trusted to report a hidden tab, a lost focus or an attempt to leave, and to keep time. That the page keeps listening for those, starts a timer for each scene, and waits as long as it says (`let_pass`), is only tested. The claims in session.stet and app.stet also assume Stet's model of a page, which is experimental.
+- **At storage.** That a record is saved, with the week's own pace, and read back is only tested. Records that can't be read count as none.
 
 ### Checked as it runs
 
