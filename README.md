@@ -17,7 +17,24 @@ A week has five days, and a day has two more questions than travelers. Everyone 
 
 A kept day counts for the travelers that you never sent to a wrong gate: the whole group, or one fewer after a slip. A lost day counts for nothing. The report, the copied result and your record all use the largest such count. It's "at least" that many, unless you lost a day with that many flights or more. A record that was saved under an earlier way of counting stands.
 
-The report also sorts your wrong answers, and replays each day as a chart. It suggests a slower or quicker pace only if there is one, a smaller group only if no finished day had 2, and a larger group only if none had 8. Your settings and your record at each pace are saved in the browser. A week isn't, so while one is being played, paused or not, the browser asks before the page is reloaded, closed or left. If you stay, you lose nothing. It doesn't ask on the first screen or the report.
+The report also sorts your wrong answers, and replays each day as a chart. It suggests a slower or quicker pace only if there is one, a smaller group only if no finished day had 2, and a larger group only if none had 8. Day by day, a kept day with a slip reads "3 of 4 flights kept".
+
+Your settings, your record at each pace and your finished days are saved in the browser. A week can't be taken up again, so while one is being played, paused or not, the browser asks before the page is reloaded, closed or left. If you stay, you lose nothing. It doesn't ask on the other screens, unless something has yet to be saved.
+
+## The logbook
+
+A day is saved under its week when its last answer is given, and never before. It's saved as what was announced, who traveled and what you answered, so it never changes. There's no limit on weeks.
+
+The logbook opens from the first screen and from any report, always at all paces. It lists the weeks by when they began, newest first, and each opens its report, without a record stamp. Above the list are the findings for the chosen pace, which count each finished day of the listed weeks once:
+
+- The number of weeks, and the right answers out of all.
+- A chart of each week's number, oldest first. A week with no kept day is at 0.
+- "Do old answers trip you?", as if all those days were one week, with no advice.
+- The questions and wrong answers for each kind of announcement, by the one that last moved the flight. A swap moves both flights, and a takeover only the one that takes. Half a percent rounds up.
+
+You can delete one week, or all weeks at every pace, after confirming. Records and settings stay. A deleted week that another tab is still playing comes back whole with its next finished day.
+
+A saved week that can't be read, or that breaks a rule of the game, is left out of everything. The logbook says how many there are, at any pace, and only deleting all weeks removes them. If the browser won't save, you can still play, and the page says so. Such a week stays in that tab's logbook until the page goes, and the next save tries it again.
 
 ## Where the brief was silent
 
@@ -25,13 +42,15 @@ The report also sorts your wrong answers, and replays each day as a chart. It su
 - A gate has **just** been left only until the next announcement or question.
 - Only a flight that has moved is asked about, so each question has an old answer to resist.
 - There are usually more gates to invent than old ones to remember, so counts alone would mislead. The report only calls a kind of mistake a habit if you made three or more mistakes, and that kind is at least two standard deviations above blind guessing at those same questions. This is a game, and not a clinical test.
+- Someone who guesses among the empty gates has no old-gate habit. So for a "Yes", outdated gates must also be two standard deviations above blind guessing among the empty gates, counting only the wrong answers that chose one. Otherwise the other two kinds are tried. The luck that's shown is still that of all eleven wrong gates.
 - The right gate is shown after each answer. Whose gate you chose is kept for the report.
 - If you pause, hide the tab, leave the window or are asked whether to leave during an announcement, the game pauses. When you resume, the announcement is shown again in full, and marked as a repeat.
 - If you end a week early, the unfinished day is left out of the report.
 
 ## Limits
 
-- Only your settings and records are saved. If you agree to leave, the week and its report are gone. That's also so if the browser crashes, or doesn't ask, as a phone's may not.
+- If you agree to leave during a week, its finished days stay in the logbook, but the rest can't be played. That's also so if the browser crashes, or doesn't ask, as a phone's may not.
+- The logbook is only in this browser, and goes if the site's data is cleared.
 - A window that's covered but keeps the focus doesn't pause, so announcements go by behind it.
 - Two tabs that save at the same instant may lose a record.
 
