@@ -76,14 +76,14 @@ dd { font-size: 1.25rem; font-weight: 700; }
 .luck .track span { background: #6b779b; }
 
 .days { display: grid; gap: 0.4rem; }
-.days li { grid-template-columns: 6.5rem 1fr 7.5rem 15rem; align-items: center; padding-block: 0.4rem; }
+.days li { grid-template-columns: 6.5rem 1fr 9rem 15rem; align-items: center; padding-block: 0.4rem; }
 .days p { color: #ff9a9a; }
 .days .kept p { color: #5fdc92; }
 .days li > :global(.marks) { justify-content: start; }
 .faces { display: flex; flex-wrap: wrap; gap: 0.25rem; }
 
 /* Below this, a row has no room for eight faces beside ten badges. */
-@media (max-width: 58rem) {
+@media (max-width: 60rem) {
   .days li { grid-template-columns: 1fr auto; padding: 0.6rem; }
   .days p { grid-area: 1 / 2; }
   .faces, .days li > :global(.marks) { grid-column: 1 / -1; --portrait: 1.9rem; }

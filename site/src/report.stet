@@ -133,9 +133,7 @@ view DayByDay(days: List<Day>) {
               />
             }
           </span>
-          <p>
-            "{day.group_size()} flights, {if day.was_kept_current() { "kept" } else { "lost" }}"
-          </p>
+          <p>{wording.day_result(day)}</p>
           <Marks day={day}/>
         </li>
       }

@@ -41,7 +41,11 @@ test "the report adds up the week" {
   expect tab.texts(css(".diagnosis"))[0]
     .starts_with("Yes, they do. Outdated gates were 5 of your 8 wrong answers")
   expect tab.texts(css(".days p")) == [
-    "3 flights, kept", "4 flights, kept", "5 flights, lost", "4 flights, lost", "3 flights, kept",
+    "3 flights, kept",
+    "3 of 4 flights kept",
+    "5 flights, lost",
+    "4 flights, lost",
+    "2 of 3 flights kept",
   ]
   expect player.marks_in(".days li:nth-child(4)")
     == ["Invention", "Outdated gate", "Right", "Someone else's gate", "Right", "Right"]

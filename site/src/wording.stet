@@ -51,6 +51,15 @@ pub fn evening(week: Week) -> Text {
   "{result} Tomorrow's group has {tomorrow}{if tomorrow == size { " again" } else { "" }}."
 }
 
+pub fn day_result(day: Day) -> Text {
+  size = day.group_size()
+  match day.flights_kept() {
+    some(kept) if kept == size => "{size} flights, kept"
+    some(kept) => "{kept} of {size} flights kept"
+    none => "{size} flights, lost"
+  }
+}
+
 pub fn capacity(days: [Day]) -> Text {
   best = findings.capacity(days) else return "No group stayed current this time"
   is_limit_found = days.any(day => day.group_size() >= best and not day.was_kept_current())
