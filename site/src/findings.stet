@@ -1,12 +1,17 @@
 // What the closing report says about the days that were played.
-import ./board { gate_count }
+import ./board { Board, gate_count }
 import ./day { Day, flights_earned, is_right, wrong_answers_add_up }
 import ./verdict { Verdict, count_gates, mistakes }
 
 // Fewer than this say nothing about a habit.
 pub const fewest_telling_mistakes = 3
 
-const wrong_gate_count = gate_count - 1
+// A chance is a whole number out of this, which every number of gates divides. In floats, a count
+// that's exactly two standard deviations above luck could fall on either side.
+const certainty = 27_720
+
+// The gates that a blind guess is made among.
+type Pool = wrong_gates | empty_gates
 
 pub type Diagnosis = flawless | too_few_to_tell | tripped_by(Verdict) | no_pattern
 
@@ -73,19 +78,26 @@ pub fn capacity(days: [Day]) -> Size? {
   largest
 }
 
-// For each wrong answer, the chance that a wrong gate picked blindly would have got this verdict.
-// Counts alone would mislead, since a flight has few old gates and there are many to invent.
-fn blind_chances(days: [Day], verdict: Verdict) -> List<F64> {
-  claim every chance in result { chance >= 0.0 }
+table Pool.has(self, verdict: Verdict) -> Bool {
+  _            | :right    => false
+  :empty_gates | :borrowed => false
+  _            | _         => true
+}
 
-  var chances = List<F64>()
+fn Pool.size_on(self, board: Board) -> Int {
+  gate_count - (if self == :wrong_gates { 1 } else { board.flight_count() })
+}
+
+// For each answer that chose a gate in the pool, the chance that one picked blindly from there
+// would have got this verdict. Counts alone would mislead, since a flight has few old gates and
+// there are many to invent.
+fn blind_chances(days: [Day], verdict: Verdict, pool: Pool) -> List<Size> {
+  var chances = List<Size>()
   for day in days {
-    invariant every chance in chances { chance >= 0.0 }
-
     for answer in day.answers {
-      if answer.verdict == :right { continue }
-      gates = count_gates(day.board_at(answer), answer.flight, verdict)
-      chances.push(F64(gates) / F64(wrong_gate_count))
+      if not pool.has(answer.verdict) { continue }
+      board = day.board_at(answer)
+      chances.push(count_gates(board, answer.flight, verdict) * certainty / pool.size_on(board))
     }
   }
 
@@ -96,16 +108,23 @@ fn blind_chances(days: [Day], verdict: Verdict) -> List<F64> {
 pub fn count_by_luck(days: [Day], verdict: Verdict) -> F64 {
   claim result >= 0.0
 
-  blind_chances(days, verdict).sum()
+  F64(blind_chances(days, verdict, :wrong_gates).sum(chance => Int(chance))) / F64(certainty)
 }
 
-// A kind stands out if there are at least two standard deviations more of it than luck would give.
-fn stands_out(days: [Day], verdict: Verdict) -> Bool {
+// Whether there are at least two standard deviations more of a kind than guessing would give.
+fn beats_guessing(days: [Day], verdict: Verdict, pool: Pool) -> Bool {
   claim if result { answers_judged(days, verdict) > 0 }
 
-  excess = F64(count(days, verdict)) - count_by_luck(days, verdict)
-  variance = blind_chances(days, verdict).sum(chance => chance * (1.0 - chance))
-  excess > 0.0 and excess >= 2.0 * variance.sqrt()
+  chances = blind_chances(days, verdict, pool)
+  excess = i128(count(days, verdict)) * certainty - chances.sum(chance => Int(chance))
+  variance = chances.sum(chance => i128(chance) * (certainty - chance))
+  excess > 0 and excess * excess >= 4 * variance
+}
+
+// Someone who knows which gates are taken, and guesses among the rest, often lands on an old one.
+fn stands_out(days: [Day], kind: Verdict) -> Bool {
+  beats_guessing(days, kind, :wrong_gates)
+    and (kind != :outdated or beats_guessing(days, kind, :empty_gates))
 }
 
 // Outdated gates are tried first, since they're what the player came to find out about.

@@ -62,13 +62,107 @@ test "a kind of mistake is a habit only if luck wouldn't explain it" {
 }
 
 test "old answers can stand out without being the commonest mistake" {
-  // 3 of 7 is 2.09 more than luck, and two standard deviations are 1.76.
+  expect diagnose(slips(3, 3, 4)) == :tripped_by(:outdated)
+
+  // With more old gates to hit, 3 of 7 is 2.09 more than luck, and two standard deviations are
+  // 1.76. But among the empty gates, it's 1.89 and 1.91.
   days = [day_of(3, [0, 1, 7, 11]), day_of(3, [7, 7, 8, 7])]
   expect count(days, :outdated) == 3 and count(days, :invented) == 4
-  expect diagnose(days) == :tripped_by(:outdated)
+  expect beats_guessing(days, :outdated, :wrong_gates) and diagnose(days) == :no_pattern
 
   // 3 of 8 just falls short, at 1.91 and 1.92.
   expect diagnose([day_of(3, [0, 1, 7, 7]), day_of(3, [7, 7, 8, 7])]) == :no_pattern
+}
+
+// A day of one question. Its flight has left `old_gates` of the empty gates, among them gate 0, and
+// has never had gate 11. Gate 1 is another flight's.
+fn one_question(size: Size, old_gates: Int, chosen: Gate) -> Day {
+  moves = List.filled_by(old_gates, move => Cue.announce(:move(0, Gate(size + move))))
+  played(script_of(List.filled_by(size, flight => Gate(flight)), moves + [:ask(0)]), [chosen])
+}
+
+fn slips(size: Size, outdated: Int, invented: Int, old_gates: Int = 1) -> List<Day> {
+  List.filled(outdated, one_question(size, old_gates, 0))
+    + List.filled(invented, one_question(size, old_gates, 11))
+}
+
+test "outdated gates have to stand out among the empty gates too" {
+  expect diagnose(slips(8, 3, 6)) == :tripped_by(:invented)
+  expect diagnose(slips(8, 4, 5)) == :no_pattern
+  expect diagnose(slips(8, 5, 4)) == :tripped_by(:outdated)
+  expect count_by_luck(slips(8, 5, 4), :outdated).to_fixed(3) == (9.0 / 11.0).to_fixed(3)
+}
+
+test "other people's gates play no part in the comparison with the empty gates" {
+  expect diagnose(slips(8, 5, 4) + List.filled(6, one_question(8, 1, 1))) == :tripped_by(:outdated)
+}
+
+test "outdated gates still have to stand out among all the wrong gates" {
+  // 3 of 11 is 2 more than luck, and two standard deviations are 1.91. 3 of 12 is 1.91 and 1.99.
+  borrowed = one_question(3, 1, 1)
+  expect diagnose(slips(3, 3, 0) + List.filled(8, borrowed)) == :tripped_by(:outdated)
+  expect diagnose(slips(3, 3, 0) + List.filled(9, borrowed)) == :tripped_by(:borrowed)
+}
+
+test "exactly two standard deviations above the empty gates is enough" {
+  // At 1 in 5, 25 guesses give 5 with a deviation of 2. At 2 in 6, 18 give 6 with one of 2.
+  expect diagnose(slips(7, 9, 16)) == :tripped_by(:outdated)
+  expect diagnose(slips(7, 8, 17)) != :tripped_by(:outdated)
+  expect diagnose(slips(6, 10, 8, old_gates: 2)) == :tripped_by(:outdated)
+  expect diagnose(slips(6, 9, 9, old_gates: 2)) != :tripped_by(:outdated)
+}
+
+test "old gates show no habit if every empty gate was an old one" {
+  expect diagnose(slips(8, 9, 0, old_gates: 4)) == :no_pattern
+}
+
+type Slipper = to_any_empty_gate | often_to_previous_gate
+
+// Plays a week from 3, with a chance of a slip of 10% for each traveler after the first.
+fn week_of(slipper: Slipper, seed: Int) -> List<Day> {
+  var week = Week(3, seed), rng = random.new(seed)
+  while not (week.is_last_day() and week.today.is_over()) {
+    if week.today.scene() is :question(flight) {
+      board = week.today.board()
+      wrong =
+        List.filled_by(gate_count, gate => Gate(gate)).filter(gate => gate != board.gate_of(flight))
+      chosen = match slipper {
+        _ if not rng.chance(0.1 * F64(board.flight_count() - 1)) => some(board.gate_of(flight))
+        :to_any_empty_gate => rng.choice(wrong.filter(gate => board.is_empty_at(gate)))
+        :often_to_previous_gate if rng.chance(0.3) => board.previous_gate_of(flight)
+        :often_to_previous_gate => rng.choice(wrong)
+      }
+
+      _ = week.direct_to(chosen else panic("there's a gate of each kind"))
+    }
+
+    week.step()
+    week.begin_tomorrow()
+  }
+
+  week.finished_days()
+}
+
+// The share of logbooks, each of so many weeks, that are told that old answers trip them.
+fn share_told_yes(slipper: Slipper, weeks: Int, logbooks: Int) -> F64 {
+  diagnoses = List.filled_by(logbooks, logbook => {
+    diagnose(
+      List.filled_by(weeks, at => logbook * weeks + at).flat_map(seed => week_of(slipper, seed))
+    )
+  })
+
+  F64(diagnoses.count(found => found == :tripped_by(:outdated))) / F64(logbooks)
+}
+
+test "someone who slips to any empty gate alike is seldom told that old answers trip them" {
+  set_time_limit(120s)
+  expect share_told_yes(:to_any_empty_gate, 1, 2000) < 0.05
+  expect share_told_yes(:to_any_empty_gate, 10, 1000) < 0.05
+}
+
+test "someone whose slips are the previous gate 30% of the time is told so within five weeks" {
+  set_time_limit(120s)
+  expect share_told_yes(:often_to_previous_gate, 5, 1000) >= 0.8
 }
 
 test "someone who guesses blindly is seldom told that old answers trip them" {
