@@ -2,17 +2,14 @@
 import ./advice { suggest }
 import ./board { Announcement, Board, gate_name }
 import ./cast { Traveler }
+import ./causes { cause_of }
 import ./day { Answer, Day }
 import ./findings { Diagnosis }
 import ./settings { Pace }
 import ./verdict { Verdict }
 import ./week { Week }
 
-pub table kind_of(announcement: Announcement) -> Str {
-  :move(_, _)     => "New gate"
-  :swap(_, _)     => "Swap"
-  :takeover(_, _) => "Takeover"
-}
+pub fn kind_of(announcement: Announcement) -> Text { cause_of(announcement).label }
 
 pub fn announced(announcement: Announcement, group: [Traveler]) -> Text {
   match announcement {
