@@ -1,4 +1,5 @@
 // Where each flight is, and what an announcement does to that.
+import json { Json }
 
 pub const gate_count = 12
 pub const gates_per_side = 6
@@ -13,6 +14,8 @@ pub type Announcement =
   | move(flight: Flight, gate: Gate)
   | swap(first: Flight, second: Flight)
   | takeover(flight: Flight, leaver: Flight)
+
+pub Announcement is Json
 
 // One flight's gate, and those that it has left, oldest first.
 pub data Track { gate: Gate, former: List<Gate> = [] }

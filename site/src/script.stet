@@ -1,14 +1,17 @@
 // All that the player is shown in one day, in order. A Script can't hold an announcement that makes
 // no sense or a question that's unfair, whatever the planner proposes.
+import json { Json }
 import ./board { Announcement, Board, Flight, follows }
 
 pub type Cue = opening | announce(Announcement) | ask(Flight)
+pub Cue is Json
 
 // One thing that's shown, and how the board stands once it has been.
 pub data Beat { cue: Cue, board: Board }
 
 pub type Script { pub readonly beats: List<Beat> }
   claim @beats.size > 0 and @beats[0].cue == :opening
+  claim @beats[0].board.leaver is none
   claim every track in @beats[0].board.tracks { track.former.is_empty() }
   claim every beat in @beats { beat.board.tracks.size == @beats[0].board.tracks.size }
   claim every at in 1..@beats.size { can_come_after(@beats[at - 1].board, @beats[at]) }
@@ -38,7 +41,7 @@ spec fn takes_gate_just_left(beats: [Beat], at: Int, flight: Flight, leaver: Fli
 }
 
 pub fn Script.new(opening: Board) -> Script {
-  require opening.tracks.all(track => track.former.is_empty())
+  require opening.leaver is none and opening.tracks.all(track => track.former.is_empty())
 
   Script { beats: [Beat { cue: :opening, board: opening }] }
 }
