@@ -28,7 +28,7 @@ view Page() {
     match session.screen {
       :welcome => <Welcome/>
       :playing => <Play/>
-      :report => <Report/>
+      :report => <Report entry={session.week_so_far()}/>
     }
   </main>
 }

@@ -3,7 +3,7 @@ import fields
 import extra/data_table
 import widgets/tabs
 import ./board { Flight, gate_name }
-import ./cast { Traveler, group_for }
+import ./cast { Traveler }
 import ./day { Answer, Day }
 import ./figure { Portrait }
 import ./marks { Mark }
@@ -11,7 +11,7 @@ import ./routes { Routes }
 import ./verdict { Verdict }
 import ./week { weekdays }
 
-pub view Replay(days: List<Day>, seed: Int) {
+pub view Replay(days: List<Day>, groups: List<List<Traveler>>) {
   // It opens at the day that has the most to learn from.
   var weekday = worst_weekday(days)
 
@@ -27,8 +27,7 @@ pub view Replay(days: List<Day>, seed: Int) {
       view label(at) { {weekdays[at].first_bytes(3)} }
     </tabs.Tabs>
     <tabs.Panel id="replay">
-      day = days[@weekday]
-      <DayReplay key={@weekday} day={day} group={group_for(seed, @weekday, day.group_size())}/>
+      <DayReplay key={@weekday} day={days[@weekday]} group={groups[@weekday]}/>
     </tabs.Panel>
   </section>
 }

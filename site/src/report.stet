@@ -1,26 +1,25 @@
 // The closing report.
 import icons { Icon }
-import ./cast { group_for }
 import ./day { Day }
+import ./entry { Entry }
 import ./figure { Figure, Portrait }
 import ./findings
 import ./marks { Mark, Marks }
 import ./records
 import ./replay { Replay }
 import ./session
+import ./settings { Pace }
 import ./share { ShareButton }
 import ./verdict { Verdict, mistakes }
 import ./week { weekdays }
 import ./wording
 
-pub view Report() {
-  live days = session.week.finished_days()
-
+pub view Report(entry: Entry) {
   <div class="report">
-    <BoardingPass days={@days}/>
-    <Mistakes days={@days}/>
-    <DayByDay days={@days}/>
-    <Replay days={@days} seed={session.week.seed}/>
+    <BoardingPass entry={entry}/>
+    <Mistakes days={entry.days} pace={entry.pace}/>
+    <DayByDay entry={entry}/>
+    <Replay days={entry.days} groups={entry.groups}/>
   </div>
 }
 
@@ -31,22 +30,24 @@ fn record_to_beat(capacity: Size) -> Size? {
   if saved is some(best) and best > capacity { saved } else { session.record_at_start }
 }
 
-view BoardingPass(days: List<Day>) {
-  live capacity = findings.capacity(days)
+view BoardingPass(entry: Entry) {
+  live capacity = findings.capacity(entry.days)
+
+  days = entry.days
 
   <section class="pass">
     <div class="result">
       <p class="eyebrow">"Your report"</p>
       <h1 id="report" tabindex="-1" autofocus>{wording.capacity(days)}</h1>
-      <p>{wording.capacity_detail(days, session.pace)}</p>
+      <p>{wording.capacity_detail(days, entry.pace)}</p>
       if @capacity is some(size) and record_to_beat(size) is some(record) {
         <p class="stamp" class.beaten={size > record}>
           if size > record { "New record, up from {record}" } else { "Your record is {record}" }
         </p>
       }
       <div class="party">
-        for traveler in group_for(session.week.seed, 0, @capacity else 1) key traveler.city {
-          <Figure person={traveler.person} mood={if @capacity is none { :glum } else { :happy }}/>
+        for person in entry.party[..(@capacity else 1)] key person.name {
+          <Figure person={person} mood={if @capacity is none { :glum } else { :happy }}/>
         }
       </div>
     </div>
@@ -57,9 +58,9 @@ view BoardingPass(days: List<Day>) {
           <dd>"{findings.count(days, :right)} of {findings.answer_count(days)}"</dd>
         </div>
         <div><dt>"Days"</dt><dd>"{days.size}"</dd></div>
-        <div><dt>"Pace"</dt><dd>{session.pace.label}</dd></div>
+        <div><dt>"Pace"</dt><dd>{entry.pace.label}</dd></div>
       </dl>
-      <ShareButton days={days} pace={session.pace}/>
+      <ShareButton days={days} pace={entry.pace}/>
       <button class="primary" on.click={session.go_home()}>
         <Icon name={icons.plane_takeoff}/>"Play another week"
       </button>
@@ -67,14 +68,14 @@ view BoardingPass(days: List<Day>) {
   </section>
 }
 
-view Mistakes(days: List<Day>) {
+view Mistakes(days: List<Day>, pace: Pace) {
   live diagnosis = findings.diagnose(days)
 
   <section class="panel">
     <h2>"Do old answers trip you?"</h2>
     <p class="diagnosis">
       <strong>{wording.diagnosis(@diagnosis)}</strong>
-      " {wording.diagnosis_detail(@diagnosis, days, session.pace)}"
+      " {wording.diagnosis_detail(@diagnosis, days, pace)}"
     </p>
     <ul class="kinds">
       for kind in mistakes key kind.name {
@@ -117,16 +118,15 @@ view Bar(label: Str, amount: Str, share: F64, is_luck: Bool) {
   </div>
 }
 
-view DayByDay(days: List<Day>) {
+view DayByDay(entry: Entry) {
   <section class="panel">
     <h2>"Day by day"</h2>
     <ol class="days">
-      for weekday, day in days key weekday {
+      for weekday, day in entry.days key weekday {
         <li class.kept={day.was_kept_current()}>
           <h3>{weekdays[weekday]}</h3>
           <span class="faces">
-            for traveler in group_for(session.week.seed, weekday, day.group_size())
-                key traveler.city {
+            for traveler in entry.groups[weekday] key traveler.city {
               <Portrait
                 person={traveler.person}
                 mood={if day.was_kept_current() { :happy } else { :glum }}

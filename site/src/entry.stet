@@ -1,0 +1,24 @@
+// A week's finished days, with all else that its report shows.
+import ./cast { Person, Traveler, group_for }
+import ./day { Day }
+import ./planner { largest_group }
+import ./settings { Pace }
+import ./week { Week }
+
+// `groups` has each day's travelers. The report's boarding pass shows the first few of `party`.
+pub data Entry {
+  began: Moment,
+  pace: Pace,
+  days: List<Day>,
+  groups: List<List<Traveler>>,
+  party: List<Person>,
+}
+
+pub fn Entry.new(week: Week, pace: Pace, began: Moment) -> Entry {
+  claim result.days == week.finished_days() and result.pace == pace and result.began == began
+
+  days = week.finished_days()
+  groups = List.filled_by(days.size, at => group_for(week.seed, at, days[at].group_size()))
+  party = group_for(week.seed, 0, largest_group).map(traveler => traveler.person)
+  Entry { began, pace, days, groups, party }
+}
