@@ -1,4 +1,5 @@
 // Who is in the tour group, and where they're going.
+import json { Json }
 import random
 import ./planner { largest_group }
 
@@ -13,7 +14,10 @@ pub table Person | called: Str | color: Literal | skin: Literal | hair: Literal 
   hana           | "Hana"      | "#ff8fcb"      | "#a86a45"     | "#40261c"
 }
 
+pub Person is Json
+
 pub data Traveler { person: Person, city: Text }
+pub Traveler is Json
 
 // Each day has its own cities, so that yesterday's gates don't count as today's inventions. No two
 // on one day begin with the same letter.

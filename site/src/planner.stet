@@ -29,6 +29,27 @@ spec fn is_full_turn(askers: [Flight], size: Int) -> Bool {
     and every at in 1..askers.size { askers[at] != askers[at - 1] }
 }
 
+// Checks a script that didn't come from the planner.
+pub fn has_every_question(script: Script) -> Bool {
+  claim result == is_full_day(script, script.beats[0].board.tracks.size)
+
+  size = script.beats[0].board.flight_count()
+  var askers = List<Flight>()
+  for at, beat in script.beats {
+    invariant askers == askers_in(script.beats[..at])
+
+    if beat.cue is :ask(flight) { askers.push(flight) }
+  }
+
+  for flight in 0..size {
+    if not askers.has(flight) { return false }
+  }
+
+  script.question_count() == size + extra_questions
+    and not has_repeat(askers)
+    and script.latest().cue is :ask(_)
+}
+
 pub fn plan_day(size: GroupSize, edit rng: Rng) -> Script {
   claim is_full_day(result, size)
 

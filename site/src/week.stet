@@ -3,7 +3,7 @@
 import random
 import ./board { Gate }
 import ./day { Day, kept_day_counts_its_group }
-import ./planner { GroupSize, is_full_day, largest_group, plan_day, smallest_group }
+import ./planner { GroupSize, has_every_question, is_full_day, largest_group, plan_day, smallest_group }
 import ./verdict { Verdict }
 
 pub const weekdays: List<Text> = ["Monday", "Tuesday", "Wednesday", "Thursday", "Friday"]
@@ -65,8 +65,14 @@ pub fn Week.direct_to(edit self, chosen: Gate) -> Verdict? { @today.direct_to(ch
 pub fn Week.tomorrows_size(self) -> GroupSize {
   claim result == size_after(@today)
 
-  change = if @today.was_kept_current() { 1 } else { -1 }
-  (@today.group_size() + change).clamp(smallest_group, largest_group)
+  next_size(@today)
+}
+
+fn next_size(day: Day) -> GroupSize {
+  claim if 2 <= day.group_size() <= 8 { result == size_after(day) }
+
+  change = if day.was_kept_current() { 1 } else { -1 }
+  (day.group_size() + change).clamp(smallest_group, largest_group)
 }
 
 // It does nothing before today is over, or on Friday.
@@ -86,8 +92,25 @@ pub fn Week.finished_days(self) -> List<Day> {
   claim result.size <= 5 and every day in result { day.is_over() }
   claim result.size == @earlier_days.size + Int(@today.is_over())
   claim every at, day in result { day == (@earlier_days.get(at) else @today) }
+  claim result.is_empty() or could_be_a_week(result)
 
   if @today.is_over() { @earlier_days + [@today] } else { @earlier_days }
+}
+
+// Whether these could be the finished days of a week that has any.
+pub fn could_be_a_week(days: [Day]) -> Bool {
+  claim result
+    == (1 <= days.size <= 5
+      and (every day in days { day.is_over() and is_proper(day) })
+      and every at in 1..days.size { days[at].group_size() == size_after(days[at - 1]) })
+
+  for at, day in days {
+    if GroupSize.of(day.group_size()) is none { return false }
+    if not day.is_over() or not has_every_question(day.script) { return false }
+    if at > 0 and day.group_size() != next_size(days[at - 1]) { return false }
+  }
+
+  1 <= days.size <= weekdays.size
 }
 
 // A kept day counts for the whole group, or for one fewer after a slip.
