@@ -7,6 +7,7 @@ import ./week { Week }
 
 // `groups` has each day's travelers. The report's boarding pass shows the first few of `party`.
 pub data Entry {
+  id: Text,
   began: Moment,
   pace: Pace,
   days: List<Day>,
@@ -14,11 +15,11 @@ pub data Entry {
   party: List<Person>,
 }
 
-pub fn Entry.new(week: Week, pace: Pace, began: Moment) -> Entry {
+pub fn Entry.new(id: Str, week: Week, pace: Pace, began: Moment) -> Entry {
   claim result.days == week.finished_days() and result.pace == pace and result.began == began
 
   days = week.finished_days()
   groups = List.filled_by(days.size, at => group_for(week.seed, at, days[at].group_size()))
   party = group_for(week.seed, 0, largest_group).map(traveler => traveler.person)
-  Entry { began, pace, days, groups, party }
+  Entry { id, began, pace, days, groups, party }
 }

@@ -39,7 +39,7 @@ pub fn mistake_count(days: [Day]) -> Int {
   answer_count(days) - count(days, :right)
 }
 
-spec fn answers_judged(days: [Day], verdict: Verdict) -> Int {
+pub spec fn answers_judged(days: [Day], verdict: Verdict) -> Int {
   days.sum(day => Int(day.answers.count(answer => answer.verdict == verdict)))
 }
 

@@ -38,18 +38,21 @@ spec fn describes_entry(saved: SavedWeek, entry: Entry) -> Bool {
     and every at, day in entry.days { describes(saved.days[at], day) }
 }
 
-// It returns none if any part breaks a rule of the game.
-pub fn SavedWeek.read(self) -> Entry? {
-  claim if result is some(entry) { describes_entry(self, entry) and is_sound(entry) }
+// `id` is the key that it was saved under. It returns none if any part breaks a rule of the game.
+pub fn SavedWeek.read(self, id: Str) -> Entry? {
+  claim if result is some(entry) {
+    entry.id == id and describes_entry(self, entry) and is_sound(entry)
+  }
+
   claim every entry: Entry {
-    if describes_entry(self, entry) and is_sound(entry) { result == entry }
+    if entry.id == id and describes_entry(self, entry) and is_sound(entry) { result == entry }
   }
 
   // Nothing is drawn afresh, so a later version's way of drawing can't change a saved week.
   claim never uses plan_day
   claim never uses group_for
 
-  var entry = Entry { began: @began, pace: @pace, days: [], groups: @groups, party: @party }
+  var entry = Entry { id, began: @began, pace: @pace, days: [], groups: @groups, party: @party }
   for day in @days { entry.days.push(try day.replay()) }
   if not is_sound(entry) { return none }
   entry

@@ -17,7 +17,7 @@ pub fn entry_of(
     week.begin_tomorrow()
   }
 
-  Entry(week, pace, Moment.checked_from_ms(began_ms) else never)
+  Entry("week", week, pace, Moment.checked_from_ms(began_ms) else never)
 }
 
 test "any week reads back as it was played, however far it got" (
@@ -28,7 +28,7 @@ test "any week reads back as it was played, however far it got" (
   slips: [u8; 5],
 ) {
   entry = entry_of(slips[..each(1..=5)].map(wrong => Int(wrong) % 4), size, pace, began_ms, seed)
-  expect json.decode<SavedWeek>(json.encode(SavedWeek(entry))).read() == entry
+  expect json.decode<SavedWeek>(json.encode(SavedWeek(entry))).read("week") == entry
 }
 
 // A flawless day of two. Each asker goes to a new gate first, so any order of askers is fair.
@@ -45,17 +45,17 @@ fn week_asking(askers: [Size], ending: [Cue] = []) -> SavedWeek {
 }
 
 test "a week isn't read if a day has the wrong questions" {
-  expect week_asking([0, 1, 0, 1]).read() is not none
-  expect week_asking([0, 1, 0]).read() is none
-  expect week_asking([0, 1, 0, 1, 0]).read() is none
-  expect week_asking([0, 1, 1, 0]).read() is none
-  expect week_asking([0, 1, 0, 1], [:announce(:swap(0, 1))]).read() is none
+  expect week_asking([0, 1, 0, 1]).read("week") is not none
+  expect week_asking([0, 1, 0]).read("week") is none
+  expect week_asking([0, 1, 0, 1, 0]).read("week") is none
+  expect week_asking([0, 1, 1, 0]).read("week") is none
+  expect week_asking([0, 1, 0, 1], [:announce(:swap(0, 1))]).read("week") is none
 
   // The third traveler never asks.
   var week = week_asking([0, 1, 0, 1, 0])
   week.days[0].gates.push(11)
   week.groups = entry_of([0], size: 3).groups
-  expect week.read() is none
+  expect week.read("week") is none
 }
 
 type Damage =
@@ -73,7 +73,7 @@ type Damage =
 test "a week isn't read if any part of it is damaged" {
   // The groups are 4, 3, 2, 2 and 2.
   var week = SavedWeek(entry_of([2, 2, 2, 2, 2], size: 4))
-  expect week.read() is not none
+  expect week.read("week") is not none
   match each(Damage.all) {
     :shared_gate => week.days[4].gates[1] = week.days[4].gates[0]
     :no_days => week = SavedWeek { ..week, days: [], groups: [] }
@@ -93,5 +93,5 @@ test "a week isn't read if any part of it is damaged" {
     :repeat_in_party => week.party[1] = week.party[0]
   }
 
-  expect week.read() is none
+  expect week.read("week") is none
 }

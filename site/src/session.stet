@@ -1,4 +1,5 @@
 // The game that's being played, and the clock that moves it along.
+import page
 import router
 import ./board { Gate }
 import ./cast { group_for }
@@ -14,6 +15,7 @@ var current = Game()
 // The seed is drawn ahead, so that the first screen can show Monday's group.
 pub var next_seed = new_seed()
 
+var week_id = ""
 var began = Clock.now()
 
 // The record at this pace when the week began.
@@ -30,12 +32,13 @@ pub live scene = @current.scene()
 pub live answer: Answer? = if @scene is :outcome(given) and not @is_evening { given } else { none }
 pub live group = group_for(@week.seed, @week.weekday(), @week.today.group_size())
 
-pub fn week_so_far() -> Entry { Entry(@week, @pace, @began) }
+pub fn week_so_far() -> Entry { Entry(@week_id, @week, @pace, @began) }
 
 fn new_seed() -> Int { Random.below(1_000_000_000) }
 
 pub fn start_week() {
   @current.start_week(settings.first_size, @next_seed, settings.pace)
+  @week_id = page.uuid()
   @began = Clock.now()
   @next_seed = new_seed()
   @record_at_start = records.best_at(@pace)

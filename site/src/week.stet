@@ -3,7 +3,9 @@
 import random
 import ./board { Gate }
 import ./day { Day, kept_day_counts_its_group }
-import ./planner { GroupSize, has_every_question, is_full_day, largest_group, plan_day, smallest_group }
+import ./planner {
+  GroupSize, has_every_question, is_full_day, largest_group, plan_day, smallest_group,
+}
 import ./verdict { Verdict }
 
 pub const weekdays: List<Text> = ["Monday", "Tuesday", "Wednesday", "Thursday", "Friday"]
