@@ -42,7 +42,48 @@ main {
 .verdict-borrowed { --verdict: #6db6ff; }
 .verdict-invented { --verdict: #ff7fae; }
 
-/* A section of the report. */
+.report, .logbook {
+  display: grid;
+  grid-template-columns: minmax(0, 1fr);
+  align-content: start;
+  gap: 1rem;
+  width: min(100%, 64rem);
+  margin-inline: auto;
+  padding: clamp(0.75rem, 3vw, 2rem) clamp(0.5rem, 2vw, 1rem) 3rem;
+}
+
+/* The boarding pass at the top of the report and the logbook. */
+.pass { display: grid; grid-template-columns: 1fr 17rem; color: var(--ink); }
+.pass :is(h1, p, dl, dd) { margin: 0; }
+.pass :focus-visible { outline-color: var(--ink); }
+.result, .stub { display: grid; gap: 0.5rem; padding: 1.25rem 1.5rem; border-radius: 1rem; background: #fbf5e6; }
+.result { position: relative; border-left: 0.9rem solid var(--yellow); }
+.result h1 { color: inherit; font-size: clamp(1.6rem, 4vw, 2.4rem); font-weight: 800; line-height: 1.1; outline: none; }
+.result p { font-size: 1rem; }
+
+.result .eyebrow, .stub dt {
+  color: #6b6350;
+  font-size: 0.75rem;
+  font-weight: 700;
+  letter-spacing: 0.14em;
+  text-transform: uppercase;
+}
+
+.stub { grid-template-rows: 1fr; border-left: 2px dashed #b9ad90; }
+.stub dl { display: flex; flex-wrap: wrap; justify-content: space-between; gap: 0.5rem; }
+.stub dd { font-size: 1.25rem; font-weight: 700; }
+.stub button { min-height: 2.6rem; font-weight: 700; }
+.stub button:not(.primary) { border: 1px solid #8d8367; background: none; color: var(--ink); }
+.stub button:not(.primary):hover { background: #efe5cb; }
+
+@media (max-width: 48rem) {
+  .pass { grid-template-columns: minmax(0, 1fr); }
+  .result, .stub { padding: 1rem; }
+  .result { border-left: 0; border-top: 0.6rem solid var(--yellow); }
+  .stub { border-left: 0; border-top: 2px dashed #b9ad90; }
+}
+
+/* A section of the report or the logbook. */
 .panel {
   display: grid;
   grid-template-columns: minmax(0, 1fr);

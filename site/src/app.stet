@@ -1,5 +1,6 @@
 import ./game { Game }
 import ./keys
+import ./logbook { Logbook }
 import ./play { Play }
 import ./report { Report }
 import ./session
@@ -18,7 +19,7 @@ claim never uses Game.start_tomorrow except [sign.Evening]
 claim never uses Game.resume except [play.PauseDialog]
 
 task scroll_to_top {
-  restart on session.screen
+  restart on session.screen, session.past_week is none
 
   Window.scroll("html", 0, 0)
 }
@@ -28,7 +29,9 @@ view Page() {
     match session.screen {
       :welcome => <Welcome/>
       :playing => <Play/>
-      :report => <Report entry={session.week_so_far()}/>
+      :report => <Report entry={session.week_so_far()} is_from_logbook={false}/>
+      :logbook if session.past_week is some(entry) => <Report entry={entry} is_from_logbook={true}/>
+      :logbook => <Logbook/>
     }
   </main>
 }

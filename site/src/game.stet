@@ -12,7 +12,7 @@ pub const walking_time = 1200ms
 const time_to_read_praise = 1300ms
 const time_to_read_mistake = 3500ms
 
-pub type Screen = welcome | playing | report
+pub type Screen = welcome | playing | report | logbook
 
 pub type Game {
   pub readonly week: Week,
@@ -118,6 +118,11 @@ pub fn Game.start_tomorrow(edit self) {
 // A day that's cut short isn't reported, since it doesn't show whether its group was kept current.
 pub fn Game.show_report(edit self) {
   @screen = if @week.finished_days().is_empty() { :welcome } else { :report }
+  @showing += 1
+}
+
+pub fn Game.show_logbook(edit self) {
+  @screen = :logbook
   @showing += 1
 }
 

@@ -14,9 +14,10 @@ import ./verdict { Verdict, mistakes }
 import ./week { weekdays }
 import ./wording
 
-pub view Report(entry: Entry) {
+// A week that's opened from the logbook gets no record stamp.
+pub view Report(entry: Entry, is_from_logbook: Bool) {
   <div class="report">
-    <BoardingPass entry={entry}/>
+    <BoardingPass entry={entry} is_from_logbook={is_from_logbook}/>
     <Mistakes days={entry.days} pace={entry.pace}/>
     <DayByDay entry={entry}/>
     <Replay days={entry.days} groups={entry.groups}/>
@@ -30,7 +31,7 @@ fn record_to_beat(capacity: Size) -> Size? {
   if saved is some(best) and best > capacity { saved } else { session.record_at_start }
 }
 
-view BoardingPass(entry: Entry) {
+view BoardingPass(entry: Entry, is_from_logbook: Bool) {
   live capacity = findings.capacity(entry.days)
 
   days = entry.days
@@ -40,7 +41,7 @@ view BoardingPass(entry: Entry) {
       <p class="eyebrow">"Your report"</p>
       <h1 id="report" tabindex="-1" autofocus>{wording.capacity(days)}</h1>
       <p>{wording.capacity_detail(days, entry.pace)}</p>
-      if @capacity is some(size) and record_to_beat(size) is some(record) {
+      if not is_from_logbook and @capacity is some(size) and record_to_beat(size) is some(record) {
         <p class="stamp" class.beaten={size > record}>
           if size > record { "New record, up from {record}" } else { "Your record is {record}" }
         </p>
@@ -53,14 +54,12 @@ view BoardingPass(entry: Entry) {
     </div>
     <div class="stub">
       <dl>
-        <div>
-          <dt>"Right"</dt>
-          <dd>"{findings.count(days, :right)} of {findings.answer_count(days)}"</dd>
-        </div>
+        <div><dt>"Right"</dt><dd>{wording.score(days)}</dd></div>
         <div><dt>"Days"</dt><dd>"{days.size}"</dd></div>
         <div><dt>"Pace"</dt><dd>{entry.pace.label}</dd></div>
       </dl>
       <ShareButton days={days} pace={entry.pace}/>
+      <button on.click={session.show_logbook()}><Icon name={icons.book_open}/>"Logbook"</button>
       <button class="primary" on.click={session.go_home()}>
         <Icon name={icons.plane_takeoff}/>"Play another week"
       </button>

@@ -1,6 +1,7 @@
 // The game that's being played, and the clock that moves it along.
 import page
 import router
+import ./archive
 import ./board { Gate }
 import ./cast { group_for }
 import ./day { Answer }
@@ -20,6 +21,9 @@ var began = Clock.now()
 
 // The record at this pace when the week began.
 pub var record_at_start: Size? = none
+
+// The saved week whose report the logbook has opened.
+pub var past_week: Entry? = none
 
 pub live screen = @current.screen
 pub live week = @current.week
@@ -48,6 +52,13 @@ pub fn start_tomorrow() { @current.start_tomorrow() }
 
 pub fn show_report() { @current.show_report() }
 
+pub fn show_logbook() {
+  @past_week = none
+  @current.show_logbook()
+}
+
+pub fn open_past_week(entry: Entry) { @past_week = entry }
+
 pub fn go_home() { @current.go_home() }
 
 pub fn dismiss_opening() {
@@ -56,18 +67,20 @@ pub fn dismiss_opening() {
 }
 
 pub fn direct_to(gate: Gate) {
-  if @current.direct_to(gate) { records.note_day(@pace, @week.today) }
+  if not @current.direct_to(gate) { return }
+  records.note_day(@pace, @week.today)
+  if @week.today.is_over() { archive.save(week_so_far()) }
 }
 
 pub fn pause() { @current.pause() }
 
 pub fn resume() { @current.resume() }
 
-// A week isn't saved. Browsers use their own words for this question, whenever the page would go.
+// A week can't be taken up again. Browsers use their own words for this question, whenever the page would go.
 task ask_before_leaving {
   run while @screen == :playing
 
-  await router.ask_before_leaving("Leave, and lose this week?")
+  await router.ask_before_leaving("Leave, and end this week?")
 }
 
 task pause_when_away {

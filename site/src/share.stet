@@ -40,7 +40,7 @@ pub view ShareButton(days: List<Day>, pace: Pace) {
     @label = "Copy my result"
   }
 
-  <button class="share" aria-live="polite" on.click={copy_result()}>
+  <button aria-live="polite" on.click={copy_result()}>
     <Icon name={icons.clipboard}/>{@label}
   </button>
 }

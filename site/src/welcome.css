@@ -42,7 +42,7 @@ h1 { display: grid; gap: 0.14em; margin: 0; font-size: clamp(1.1rem, 5.7vw, 2.9r
 
 .lineup li { flex: 0 1 5.5rem; min-width: 0; }
 
-.link { justify-self: center; }
+.elsewhere { display: flex; flex-wrap: wrap; align-items: center; justify-content: center; gap: 0.5rem 1.5rem; }
 
 /* It floats, so that the buttons don't jump when a pace with no record is chosen. */
 .record {

@@ -29,9 +29,12 @@ pub view Welcome() {
       }
       <Choices/>
     </div>
-    if not session.week.finished_days().is_empty() {
-      <button class="link" on.click={session.show_report()}>"Back to your last report"</button>
-    }
+    <div class="elsewhere">
+      <button on.click={session.show_logbook()}><Icon name={icons.book_open}/>"Logbook"</button>
+      if not session.week.finished_days().is_empty() {
+        <button class="link" on.click={session.show_report()}>"Back to your last report"</button>
+      }
+    </div>
     <Examples/>
   </div>
 }

@@ -57,10 +57,20 @@ pub fn day_result(day: Day) -> Text {
   }
 }
 
-pub fn capacity(days: [Day]) -> Text {
-  best = findings.capacity(days) else return "No group stayed current this time"
+pub fn score(days: [Day]) -> Text {
+  "{findings.count(days, :right)} of {findings.answer_count(days)}"
+}
+
+// The report's number, as in "at least 4 flights". It's none if no day was kept.
+pub fn number_kept(days: [Day]) -> Text? {
+  best = try findings.capacity(days)
   is_limit_found = days.any(day => day.group_size() >= best and not day.was_kept_current())
-  "You can keep {if is_limit_found { "" } else { "at least " }}{flights(best)} current"
+  "{if is_limit_found { "" } else { "at least " }}{flights(best)}"
+}
+
+pub fn capacity(days: [Day]) -> Text {
+  number = number_kept(days) else return "No group stayed current this time"
+  "You can keep {number} current"
 }
 
 pub fn capacity_detail(days: [Day], pace: Pace) -> Text {

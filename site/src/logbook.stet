@@ -1,0 +1,51 @@
+// The screen that lists the saved weeks, and judges them together.
+import icons { Icon }
+import ./archive
+import ./listing { at_pace, read_weeks }
+import ./session
+import ./settings { Pace }
+import ./week_list { WeekList }
+
+pub view Logbook() {
+  var pace: Pace? = none
+  live entries = read_weeks(archive.weeks)
+  live listed = at_pace(@entries, @pace)
+
+  <div class="logbook">
+    <section class="pass">
+      <div class="result">
+        <p class="eyebrow">"Your weeks"</p>
+        <h1 id="logbook" tabindex="-1" autofocus>"Logbook"</h1>
+        <p>"One week is little evidence, so here they're judged together."</p>
+        <PaceChoice pace={edit @pace}/>
+      </div>
+      <div class="stub">
+        <button class="primary" on.click={session.go_home()}>
+          <Icon name={icons.plane_takeoff}/>"Play a week"
+        </button>
+      </div>
+    </section>
+    if @listed.is_empty() {
+      <p class="panel nothing" role="status">{why_empty(@pace)}</p>
+    } else {
+      <WeekList key={@pace?.name else "all"} entries={@listed}/>
+    }
+  </div>
+}
+
+fn why_empty(pace: Pace?) -> Text {
+  match pace {
+    _ if archive.is_loading => "Opening your logbook…"
+    some(chosen) => "There are no weeks at {chosen.label}."
+    none => "There are no weeks yet. Finish a day, and its week will be here."
+  }
+}
+
+view PaceChoice(edit pace: Pace?) {
+  <div class="segmented" role="group" aria-label="Pace">
+    <button aria-pressed={@pace is none} on.click={@pace = none}>"All paces"</button>
+    for choice in Pace.all {
+      <button aria-pressed={@pace == choice} on.click={@pace = choice}>{choice.label}</button>
+    }
+  </div>
+}

@@ -1,0 +1,135 @@
+import test_tabs { BrowserTab, css, open_tab, wait }
+import ./player { Player, all_day, new_player, with_slips }
+import ./report { play_mixed_week }
+
+with test_tabs
+
+const no_weeks = "There are no weeks yet. Finish a day, and its week will be here."
+
+// Each listed week, without its date.
+fn rows(tab: BrowserTab) -> List<Text> {
+  List.filled_by(tab.count(css(".weeks .open")), at => {
+    tab.texts(css(".weeks tbody tr:nth-child({at + 1}) > :nth-child(n+2):nth-child(-n+5)"))
+      .join(", ")
+  })
+}
+
+fn open_row(tab: BrowserTab, number: Int) { tab.click(css(".weeks tr:nth-child({number}) .open")) }
+
+// All that a report shows or copies, day by day, with its drawings.
+fn whole_report(tab: BrowserTab) -> List<Text> {
+  var parts = List<Text>()
+  for day in tab.texts(css("[role=tab]")) {
+    tab.click(day)
+    parts.push(tab.screen())
+    for at in 0..tab.count(css(".route")) {
+      path = css(".routes > :nth-child({13 + at}) path")
+      parts.push("{tab.attribute(path, "d") else never} {tab.attribute(path, "stroke") else never}")
+    }
+  }
+
+  tab.click("Copy my result")
+  parts + [tab.copied() else never]
+}
+
+test "an unfinished day isn't saved" {
+  var player = new_player()
+  player.begin_day()
+  for _ in 0..each(2, 4) {
+    _ = player.answer(:right)
+    player.wait_for_next()
+  }
+
+  player.end_week()
+  player.tab.click("Logbook")
+  expect player.tab.is_visible(no_weeks) and player.tab.count(css(".panel h2")) == 0
+}
+
+test "a week outlasts a reload, with its whole report" {
+  tab = play_mixed_week().tab
+  before = whole_report(tab)
+  tab.reload()
+  tab.click("Logbook")
+  expect rows(tab) == ["Sprint, 5 days, 3 flights, 21 of 29"]
+  open_row(tab, 1)
+  expect whole_report(tab) == before
+  expect tab.texts(css(".days p"))[..3]
+    == ["3 flights, kept", "3 of 4 flights kept", "5 flights, lost"]
+}
+
+// The mixed week at Sprint, and then a Monday of 4 at Brisk that's left at its last answer.
+fn two_weeks() -> BrowserTab {
+  play_mixed_week().tab.close()
+  var player = new_player(size: 4, pace: "Brisk")
+  player.begin_day()
+  for _ in 0..5 {
+    _ = player.answer(:right)
+    player.wait_for_next()
+  }
+
+  city = player.await_question()
+  player.tab.click("Gate {player.gate_of(city)}")
+  player.tab.reload()
+  expect player.tab.browser_messages() == ["Leave site?"]
+  player.tab.click("Logbook")
+  player.tab
+}
+
+test "a day is saved at its last answer, and the newest week comes first" {
+  tab = two_weeks()
+  (brisk, sprint) =
+    ("Brisk, 1 day, at least 4 flights, 6 of 6", "Sprint, 5 days, 3 flights, 21 of 29")
+  expect rows(tab) == [brisk, sprint]
+  tab.click("Sprint")
+  expect rows(tab) == [sprint]
+  tab.click("Stroll")
+  expect rows(tab) == [] and tab.is_visible("There are no weeks at Stroll.")
+  tab.click("All paces")
+  expect rows(tab) == [brisk, sprint]
+}
+
+test "an old report keeps its own pace, has no stamp, and changes nothing" {
+  tab = two_weeks()
+  (listed, records) = (rows(tab), tab.stored(:local, "records"))
+  tab.click("Sprint")
+  open_row(tab, 1)
+  expect tab.texts(css(".stub dd")) == ["21 of 29", "5", "Sprint"] and tab.count(css(".stamp")) == 0
+  tab.click("Logbook")
+  expect rows(tab) == listed and tab.stored(:local, "records") == records
+}
+
+test "opening an old report leaves the last one and its stamp as they were" {
+  var player = new_player(size: 2)
+  player.play_day(all_day(:right, 2))
+  player.end_week()
+  tab = player.tab
+  tab.click("Play another week")
+  tab.click("3")
+  tab.click("Start the week")
+  player.play_day(all_day(:right, 3))
+  player.end_week()
+  tab.click("Logbook")
+  for number in [1, 2] {
+    open_row(tab, number)
+    expect tab.count(css(".party .figure")) == 4 - number and tab.count(css(".stamp")) == 0
+    tab.click("Logbook")
+  }
+
+  tab.click("Play a week")
+  tab.click("Back to your last report")
+  expect tab.texts(css(".stamp")) == ["New record, up from 2"]
+  expect tab.texts(css(".stub dd")) == ["5 of 5", "1", "Sprint"]
+}
+
+test "two tabs keep both their weeks, by when each began and not when it was saved" {
+  var first = new_player(size: 2)
+  wait(2h)
+  var second = new_player(size: 3)
+  second.play_day(with_slips(2, 3))
+  first.play_day(all_day(:right, 2))
+  first.end_week()
+  first.tab.click("Logbook")
+  expect rows(first.tab)
+    == ["Sprint, 1 day, no group, 3 of 5", "Sprint, 1 day, at least 2 flights, 4 of 4"]
+  expect first.tab.texts(css(".open")) == ["Mar 1, 2027, 11:00 AM", "Mar 1, 2027, 9:00 AM"]
+}
