@@ -1,15 +1,18 @@
 // The screen that lists the saved weeks, and judges them together.
 import icons { Icon }
 import ./archive
-import ./listing { at_pace, read_weeks }
+import ./habits { Causes, Mistakes }
+import ./listing { at_pace, days_in, read_weeks }
 import ./session
 import ./settings { Pace }
 import ./week_list { WeekList }
+import ./wording
 
 pub view Logbook() {
   var pace: Pace? = none
   live entries = read_weeks(archive.weeks)
   live listed = at_pace(@entries, @pace)
+  live days = days_in(@listed)
 
   <div class="logbook">
     <section class="pass">
@@ -20,6 +23,12 @@ pub view Logbook() {
         <PaceChoice pace={edit @pace}/>
       </div>
       <div class="stub">
+        if not @listed.is_empty() {
+          <dl>
+            <div><dt>"Weeks"</dt><dd>"{@listed.size}"</dd></div>
+            <div><dt>"Right"</dt><dd>{wording.score(@days)}</dd></div>
+          </dl>
+        }
         <button class="primary" on.click={session.go_home()}>
           <Icon name={icons.plane_takeoff}/>"Play a week"
         </button>
@@ -28,6 +37,8 @@ pub view Logbook() {
     if @listed.is_empty() {
       <p class="panel nothing" role="status">{why_empty(@pace)}</p>
     } else {
+      <Mistakes days={@days} advice_for={none}/>
+      <Causes days={@days}/>
       <WeekList key={@pace?.name else "all"} entries={@listed}/>
     }
   </div>

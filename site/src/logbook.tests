@@ -1,6 +1,9 @@
+import json
 import test_tabs { BrowserTab, css, open_tab, wait }
-import ./player { Player, all_day, new_player, with_slips }
+import ./entry { Entry }
+import ./player { all_day, new_player, with_slips }
 import ./report { play_mixed_week }
+import ./saved_week { SavedWeek, entry_of }
 
 with test_tabs
 
@@ -12,6 +15,14 @@ fn rows(tab: BrowserTab) -> List<Text> {
     tab.texts(css(".weeks tbody tr:nth-child({at + 1}) > :nth-child(n+2):nth-child(-n+5)"))
       .join(", ")
   })
+}
+
+fn totals(tab: BrowserTab) -> List<Text> { tab.texts(css(".stub dd")) }
+
+fn diagnosis(tab: BrowserTab) -> Text { tab.texts(css(".diagnosis strong")).join("") }
+
+fn store_week(tab: BrowserTab, id: Str, entry: Entry) {
+  tab.store_file("weeks/{id}", json.encode(SavedWeek(entry)))
 }
 
 fn open_row(tab: BrowserTab, number: Int) { tab.click(css(".weeks tr:nth-child({number}) .open")) }
@@ -79,11 +90,12 @@ test "a day is saved at its last answer, and the newest week comes first" {
   tab = two_weeks()
   (brisk, sprint) =
     ("Brisk, 1 day, at least 4 flights, 6 of 6", "Sprint, 5 days, 3 flights, 21 of 29")
-  expect rows(tab) == [brisk, sprint]
+  expect rows(tab) == [brisk, sprint] and totals(tab) == ["2", "27 of 35"]
   tab.click("Sprint")
-  expect rows(tab) == [sprint]
+  expect rows(tab) == [sprint] and totals(tab) == ["1", "21 of 29"]
   tab.click("Stroll")
   expect rows(tab) == [] and tab.is_visible("There are no weeks at Stroll.")
+  expect totals(tab) == [] and tab.count(css(".panel h2")) == 0
   tab.click("All paces")
   expect rows(tab) == [brisk, sprint]
 }
@@ -132,4 +144,83 @@ test "two tabs keep both their weeks, by when each began and not when it was sav
   expect rows(first.tab)
     == ["Sprint, 1 day, no group, 3 of 5", "Sprint, 1 day, at least 2 flights, 4 of 4"]
   expect first.tab.texts(css(".open")) == ["Mar 1, 2027, 11:00 AM", "Mar 1, 2027, 9:00 AM"]
+}
+
+test "the findings on one week are those of its report" {
+  tab = play_mixed_week().tab
+  reported = tab.texts(css(".diagnosis, .kinds li"))
+  tab.click("Logbook")
+  expect tab.texts(css(".diagnosis, .kinds li")) == reported
+
+  // Each note reads like "3 wrong of 12".
+  notes = tab.texts(css(".causes .note"))
+    .map(note => note.words().list().filter_map(word => word.to_int()))
+  expect notes.sum(numbers => numbers[0]) == 8 and notes.sum(numbers => numbers[1]) == 29
+}
+
+// Three weeks, each of which is a Monday of 5 with two outdated gates.
+fn three_short_weeks() -> BrowserTab {
+  for week in 1..=3 {
+    var player = new_player(size: 5)
+    player.play_day(with_slips(2, 5))
+    player.end_week()
+    expect diagnosis(player.tab) == "Too few slips to tell."
+    player.tab.close()
+  }
+
+  tab = open_tab("/")
+  tab.click("Logbook")
+  tab
+}
+
+test "weeks that each have too few slips can show a habit together" {
+  tab = three_short_weeks()
+  expect diagnosis(tab) == "Yes, they do." and totals(tab) == ["3", "15 of 21"]
+  expect tab.texts(css(".culprit h3")) == ["Outdated gates 6"]
+}
+
+test "every finding follows the chosen pace, and none suggests a pace or a group" {
+  tab = open_tab("/")
+  store_week(tab, "a", entry_of([0], pace: :brisk))
+  store_week(tab, "b", entry_of([5], pace: :sprint))
+  tab.click("Logbook")
+  expect diagnosis(tab) == "Yes, they do."
+  tab.click("Brisk")
+  expect tab.texts(css(".diagnosis"))
+    == ["Nothing tripped you. Every traveler got to the right gate."]
+  expect tab.texts(css(".causes .count")).all(percent => percent == "0%")
+  tab.click("Sprint")
+  expect Set.of(tab.texts(css(".causes .count"))) == Set.of(["100%"])
+}
+
+// This is how the first version of the logbook saved a week. No seed would draw this day. Bern,
+// Nice and Rome start at A1, A5 and B1, and the third question is answered wrongly.
+const first_format = `{"began":"2027-01-09T18:30:00Z","pace":"stroll",`
+  + `"days":[{"gates":[0,4,6],"cues":[`
+  + `{"announce":{"move":[0,9]}},{"announce":{"takeover":[1,0]}},{"ask":1},`
+  + `{"announce":{"move":[1,2]}},{"ask":0},`
+  + `{"announce":{"swap":[0,2]}},{"announce":{"move":[0,11]}},{"ask":2},{"ask":1},{"ask":2}],`
+  + `"choices":[0,9,6,2,9]}],`
+  + `"groups":[[{"person":"ada","city":"Bern"},{"person":"fen","city":"Nice"},`
+  + `{"person":"bo","city":"Rome"}]],`
+  + `"party":["ada","fen","bo","chidi","dev","eli","gus","hana"]}`
+
+test "a saved week shows what was announced and answered, however days are drawn now" {
+  tab = open_tab("/")
+  tab.store_file("weeks/first", first_format)
+  tab.click("Logbook")
+  expect tab.texts(css(".causes li"))
+    == ["New gate 0% 0 wrong of 2", "Swap 50% 1 wrong of 2", "Takeover 0% 0 wrong of 1"]
+  tab.click("Jan 9, 2027, 6:30 PM")
+  expect tab.texts(css("tbody tr")) == [
+    "Q1 Nice A5 → A1 A1 Right", "Q2 Bern A1 → B4 B4 Right", "Q3 Rome B1 → B4 B1 Outdated gate",
+    "Q4 Nice A5 → A1 → A3 A3 Right", "Q5 Rome B1 → B4 B4 Right",
+  ]
+}
+
+test "a kind of announcement that no question followed has no percent" {
+  tab = open_tab("/")
+  tab.store_file("weeks/first", first_format.replace(`"takeover":[1,0]`, `"move":[1,0]`))
+  tab.click("Logbook")
+  expect tab.texts(css(".causes li"))[2] == "Takeover No questions yet"
 }

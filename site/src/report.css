@@ -1,5 +1,5 @@
 h3, p { margin: 0; }
-ul, ol { margin: 0; padding: 0; list-style: none; }
+ol { margin: 0; padding: 0; list-style: none; }
 h3 { font-size: 1rem; }
 
 .result .stamp {
@@ -20,34 +20,19 @@ h3 { font-size: 1rem; }
 
 .party { display: grid; grid-auto-columns: minmax(0, 4.25rem); grid-auto-flow: column; }
 
-.diagnosis { color: var(--soft); font-size: 1.05rem; }
-.diagnosis strong { display: block; color: white; font-size: 1.5rem; }
+.days { display: grid; gap: 0.4rem; }
 
-.kinds { display: grid; grid-template-columns: repeat(auto-fit, minmax(15rem, 1fr)); gap: 0.75rem; }
-
-.kinds li, .days li {
+.days li {
   display: grid;
-  align-content: start;
+  grid-template-columns: 6.5rem 1fr 9rem 15rem;
+  align-items: center;
   gap: 0.4rem;
-  padding: 0.8rem 1rem;
+  padding: 0.4rem 1rem;
   border: 2px solid transparent;
   border-radius: 0.75rem;
   background: var(--night);
 }
 
-.kinds .culprit { border-color: var(--verdict); }
-.kinds h3 { display: flex; align-items: center; gap: 0.5rem; }
-.count { margin-left: auto; color: var(--verdict); font-size: 2rem; line-height: 1; }
-
-.bar { display: grid; grid-template-columns: 2.3rem 1fr 1.8rem; align-items: center; gap: 0.4rem; }
-.bar > :last-child { text-align: right; }
-.track { height: 0.6rem; overflow: hidden; border-radius: 1rem; background: var(--panel); }
-.track span { display: block; height: 100%; border-radius: inherit; background: var(--verdict); }
-.luck { color: var(--soft); }
-.luck .track span { background: #6b779b; }
-
-.days { display: grid; gap: 0.4rem; }
-.days li { grid-template-columns: 6.5rem 1fr 9rem 15rem; align-items: center; padding-block: 0.4rem; }
 .days p { color: #ff9a9a; }
 .days .kept p { color: #5fdc92; }
 .days li > :global(.marks) { justify-content: start; }

@@ -1,16 +1,14 @@
 // The closing report.
 import icons { Icon }
-import ./day { Day }
 import ./entry { Entry }
 import ./figure { Figure, Portrait }
 import ./findings
-import ./marks { Mark, Marks }
+import ./habits { Mistakes }
+import ./marks { Marks }
 import ./records
 import ./replay { Replay }
 import ./session
-import ./settings { Pace }
 import ./share { ShareButton }
-import ./verdict { Verdict, mistakes }
 import ./week { weekdays }
 import ./wording
 
@@ -18,7 +16,7 @@ import ./wording
 pub view Report(entry: Entry, is_from_logbook: Bool) {
   <div class="report">
     <BoardingPass entry={entry} is_from_logbook={is_from_logbook}/>
-    <Mistakes days={entry.days} pace={entry.pace}/>
+    <Mistakes days={entry.days} advice_for={entry.pace}/>
     <DayByDay entry={entry}/>
     <Replay days={entry.days} groups={entry.groups}/>
   </div>
@@ -65,56 +63,6 @@ view BoardingPass(entry: Entry, is_from_logbook: Bool) {
       </button>
     </div>
   </section>
-}
-
-view Mistakes(days: List<Day>, pace: Pace) {
-  live diagnosis = findings.diagnose(days)
-
-  <section class="panel">
-    <h2>"Do old answers trip you?"</h2>
-    <p class="diagnosis">
-      <strong>{wording.diagnosis(@diagnosis)}</strong>
-      " {wording.diagnosis_detail(@diagnosis, days, pace)}"
-    </p>
-    <ul class="kinds">
-      for kind in mistakes key kind.name {
-        <Kind kind={kind} days={days} is_culprit={@diagnosis == :tripped_by(kind)}/>
-      }
-    </ul>
-    if @diagnosis != :flawless {
-      <p class="note">
-        "Luck is how your wrong answers would divide up if each were a blind guess."
-      </p>
-    }
-  </section>
-}
-
-view Kind(kind: Verdict, days: List<Day>, is_culprit: Bool) {
-  live count = findings.count(days, kind)
-  live by_luck = findings.count_by_luck(days, kind)
-  live total = findings.mistake_count(days)
-
-  <li class="verdict-{kind.name}" class.culprit={is_culprit}>
-    <h3><Mark verdict={kind}/>{kind.plural}<span class="count">"{@count}"</span></h3>
-    <p class="note">{wording.meaning(kind)}</p>
-    if @total > 0 {
-      <Bar label="You" amount="{@count}" share={F64(@count) / F64(@total)} is_luck={false}/>
-      <Bar
-        label="Luck"
-        amount={@by_luck.to_fixed(1)}
-        share={@by_luck / F64(@total)}
-        is_luck={true}
-      />
-    }
-  </li>
-}
-
-view Bar(label: Str, amount: Str, share: F64, is_luck: Bool) {
-  <div class="bar" class.luck={is_luck}>
-    <span>{label}</span>
-    <span class="track"><span style.width="{(share * 100.0).round()}%"></span></span>
-    <span>{amount}</span>
-  </div>
 }
 
 view DayByDay(entry: Entry) {

@@ -103,12 +103,14 @@ pub table diagnosis(found: Diagnosis) -> Str {
   :no_pattern            => "No clear sign of it."
 }
 
-pub fn diagnosis_detail(found: Diagnosis, days: [Day], pace: Pace) -> Text {
+pub fn diagnosis_detail(found: Diagnosis, days: [Day], advice_for: Pace?) -> Text {
   wrong = findings.mistake_count(days)
   match found {
     :flawless => {
-      advice = suggest([:larger_group, :quicker_pace], days, pace).map(harder => " Try {harder}.")
-      "Every traveler got to the right gate.{advice else ""}"
+      praise = "Every traveler got to the right gate."
+      pace = advice_for else return praise
+      harder = suggest([:larger_group, :quicker_pace], days, pace) else return praise
+      "{praise} Try {harder}."
     }
     :too_few_to_tell => {
       "You gave only {wrong.with_noun("wrong answer", "wrong answers")}, and it takes at least "
