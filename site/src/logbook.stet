@@ -5,6 +5,7 @@ import ./habits { Causes, Mistakes }
 import ./listing { at_pace, days_in, read_weeks }
 import ./session
 import ./settings { Pace }
+import ./trend { Trend }
 import ./week_list { WeekList }
 import ./wording
 
@@ -37,6 +38,7 @@ pub view Logbook() {
     if @listed.is_empty() {
       <p class="panel nothing" role="status">{why_empty(@pace)}</p>
     } else {
+      <Trend newest_first={@listed}/>
       <Mistakes days={@days} advice_for={none}/>
       <Causes days={@days}/>
       <WeekList key={@pace?.name else "all"} entries={@listed}/>

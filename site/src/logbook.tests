@@ -21,6 +21,22 @@ fn totals(tab: BrowserTab) -> List<Text> { tab.texts(css(".stub dd")) }
 
 fn diagnosis(tab: BrowserTab) -> Text { tab.texts(css(".diagnosis strong")).join("") }
 
+// The chart's marks from left to right, each as its pace and the number that it's level with.
+fn chart(tab: BrowserTab) -> List<Text> {
+  var marks = List<Text>(), last_x = 0.0
+  for at in 0..tab.count(css(".point")) {
+    point = ".plot > svg:nth-of-type({at + 1})"
+    x = (tab.attribute(css(point), "x") else "").replace("%", "").to_float() else never
+    expect last_x < x < 100.0
+    last_x = x
+    level = tab.texts(css(".scale text[y='{tab.attribute(css(point), "y") else ""}']")).join("")
+    pace = ["stroll", "brisk", "sprint"].first_where(name => tab.count(css("{point} .{name}")) == 1)
+    marks.push("{pace else "no pace"} {level}")
+  }
+
+  marks
+}
+
 fn store_week(tab: BrowserTab, id: Str, entry: Entry) {
   tab.store_file("weeks/{id}", json.encode(SavedWeek(entry)))
 }
@@ -91,8 +107,11 @@ test "a day is saved at its last answer, and the newest week comes first" {
   (brisk, sprint) =
     ("Brisk, 1 day, at least 4 flights, 6 of 6", "Sprint, 5 days, 3 flights, 21 of 29")
   expect rows(tab) == [brisk, sprint] and totals(tab) == ["2", "27 of 35"]
+  expect chart(tab) == ["sprint 3", "brisk 4"]
+  expect tab.texts(css(".legend li")) == ["Brisk", "Sprint"]
   tab.click("Sprint")
   expect rows(tab) == [sprint] and totals(tab) == ["1", "21 of 29"]
+  expect chart(tab) == ["sprint 3"]
   tab.click("Stroll")
   expect rows(tab) == [] and tab.is_visible("There are no weeks at Stroll.")
   expect totals(tab) == [] and tab.count(css(".panel h2")) == 0
@@ -177,6 +196,7 @@ test "weeks that each have too few slips can show a habit together" {
   tab = three_short_weeks()
   expect diagnosis(tab) == "Yes, they do." and totals(tab) == ["3", "15 of 21"]
   expect tab.texts(css(".culprit h3")) == ["Outdated gates 6"]
+  expect chart(tab) == ["sprint 0", "sprint 0", "sprint 0"]
 }
 
 test "every finding follows the chosen pace, and none suggests a pace or a group" {
