@@ -1,3 +1,5 @@
+import widgets/dialog
+import ./archive
 import ./game { Game }
 import ./keys
 import ./logbook { Logbook }
@@ -17,6 +19,13 @@ claim never uses Game.dismiss_opening except [sign.Departures]
 claim never uses Game.direct_to except [terminal.GateButton, keys.press]
 claim never uses Game.start_tomorrow except [sign.Evening]
 claim never uses Game.resume except [play.PauseDialog]
+
+// No week is deleted until the player has confirmed it.
+claim before archive.delete(_) { dialog.confirm returned true }
+claim before archive.delete_all() { dialog.confirm returned true }
+
+// Only an answer saves a week, so opening a report never adds one.
+claim never uses archive.save except [session.direct_to]
 
 task scroll_to_top {
   restart on session.screen, session.past_week is none

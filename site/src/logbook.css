@@ -4,6 +4,7 @@
 .stub .primary { align-self: end; }
 
 .nothing { padding-block: 3rem; color: var(--soft); font-size: 1.05rem; text-align: center; }
+.delete-all { justify-self: center; min-height: 2.6rem; }
 
 @media (max-width: 30rem) {
   .segmented { justify-self: stretch; }

@@ -1,6 +1,9 @@
 // The screen that lists the saved weeks, and judges them together.
 import icons { Icon }
+import locale
+import widgets/dialog
 import ./archive
+import ./entry { Entry }
 import ./habits { Causes, Mistakes }
 import ./listing { at_pace, days_in, read_weeks }
 import ./session
@@ -9,11 +12,23 @@ import ./trend { Trend }
 import ./week_list { WeekList }
 import ./wording
 
+const what_stays = "This can't be undone. Your records and settings stay."
+
 pub view Logbook() {
   var pace: Pace? = none
   live entries = read_weeks(archive.weeks)
   live listed = at_pace(@entries, @pace)
   live days = days_in(@listed)
+
+  action ask_to_delete(entry: Entry) {
+    skip if running
+
+    detail = "It began {locale.date_time(entry.began)}, at {entry.pace.label}. {what_stays}"
+    if await dialog.confirm("Delete this week?", detail, accept: "Delete", is_destructive: true) {
+      archive.delete(entry.id)
+      Window.focus(if @listed.is_empty() { "logbook" } else { "weeks" })
+    }
+  }
 
   <div class="logbook">
     <section class="pass">
@@ -41,9 +56,25 @@ pub view Logbook() {
       <Trend newest_first={@listed}/>
       <Mistakes days={@days} advice_for={none}/>
       <Causes days={@days}/>
-      <WeekList key={@pace?.name else "all"} entries={@listed}/>
+      <WeekList key={@pace?.name else "all"} entries={@listed} on.delete={ask_to_delete(value)}/>
     }
+    if archive.week_count > 0 {
+      <button class="ghost danger delete-all" on.click={ask_to_delete_all()}>
+        <Icon name={icons.trash_2}/>"Delete all weeks"
+      </button>
+    }
+    <dialog.ConfirmDialog/>
   </div>
+}
+
+action ask_to_delete_all() {
+  skip if running
+
+  question = "Delete all weeks, at every pace?"
+  if await dialog.confirm(question, what_stays, accept: "Delete all", is_destructive: true) {
+    archive.delete_all()
+    Window.focus("logbook")
+  }
 }
 
 fn why_empty(pace: Pace?) -> Text {

@@ -244,3 +244,104 @@ test "a kind of announcement that no question followed has no percent" {
   tab.click("Logbook")
   expect tab.texts(css(".causes li"))[2] == "Takeover No questions yet"
 }
+
+fn delete_row(tab: BrowserTab, number: Int, answer: Str = "Delete") {
+  tab.click(css(".weeks tr:nth-child({number}) .delete"))
+  tab.click(css("dialog button", text: answer))
+}
+
+fn delete_all(tab: BrowserTab, answer: Str = "Delete all") {
+  tab.click("Delete all weeks")
+  tab.click(answer)
+}
+
+test "a week is deleted only after confirming, and then leaves the findings for good" {
+  tab = three_short_weeks()
+  delete_row(tab, 1, answer: "Cancel")
+  delete_all(tab, answer: "Cancel")
+  expect rows(tab).size == 3 and diagnosis(tab) == "Yes, they do."
+  for _ in 0..2 { delete_row(tab, 1) }
+  expect diagnosis(tab) == "Too few slips to tell."
+  tab.reload()
+  tab.click("Logbook")
+  expect diagnosis(tab) == "Too few slips to tell." and totals(tab) == ["1", "5 of 7"]
+}
+
+test "the week that was chosen is deleted, even if another tab moves its row meanwhile" {
+  tab = open_tab("/")
+  for size in 2..=4 {
+    store_week(tab, "{size}", entry_of([0], size: size, began_ms: u32(size)))
+  }
+
+  tab.click("Logbook")
+  tab.click(css(".weeks tr:nth-child(2) .delete"))
+  store_week(tab, "5", entry_of([0], size: 5, began_ms: 5))
+  tab.click(css("dialog button", text: "Delete"))
+  expect chart(tab) == ["brisk 2", "brisk 4", "brisk 5"]
+}
+
+test "deleting all weeks covers every pace, whichever is chosen" {
+  tab = open_tab("/")
+  store_week(tab, "a", entry_of([0], pace: :brisk))
+  store_week(tab, "b", entry_of([0], pace: :sprint))
+  tab.click("Logbook")
+  tab.click(each("Brisk", "Stroll"))
+  delete_all(tab)
+  tab.reload()
+  tab.click("Logbook")
+  expect tab.is_visible(no_weeks) and not tab.is_visible("Delete all weeks")
+}
+
+test "a deleted week comes back whole if another tab plays on, and records and settings stay" {
+  var first = new_player(pace: "Brisk"), second = new_player(pace: "Brisk")
+  first.play_day(all_day(:right, 3))
+  second.play_day(all_day(:right, 3))
+  first.end_week()
+  tab = first.tab
+  tab.click("Logbook")
+  expect rows(tab) == List.filled(2, "Brisk, 1 day, at least 3 flights, 5 of 5")
+
+  settings = tab.stored(:local, "settings")
+  delete_all(tab)
+  expect tab.is_visible(no_weeks) and tab.stored(:local, "settings") == settings
+  tab.click("Play a week")
+  expect tab.texts(css(".record")) == ["Your record at this pace: 3 flights"]
+
+  // Looking at the deleted week's report again doesn't bring it back.
+  tab.click("Back to your last report")
+  tab.click("Logbook")
+  second.leave_evening()
+  expect tab.is_visible(no_weeks)
+  second.play_day(all_day(:right, 4))
+  expect rows(tab) == ["Brisk, 2 days, at least 4 flights, 11 of 11"]
+}
+
+// Presses Tab until the target has the focus, and then Enter.
+fn use_by_keyboard(tab: BrowserTab, target: Str) {
+  for _ in 0..30 {
+    if not tab.is_focused(target) { tab.press("tab") }
+  }
+
+  expect tab.is_focused(target)
+  tab.press("enter")
+}
+
+test "the logbook works by keyboard, and keeps the focus when a row goes" {
+  tab = open_tab("/")
+  for size in 2..=3 {
+    store_week(tab, "{size}", entry_of([0], size: size, began_ms: u32(size)))
+  }
+
+  use_by_keyboard(tab, "Logbook")
+  use_by_keyboard(tab, css(".weeks tr:nth-child(2) .open"))
+  expect tab.is_focused(css("h1", text: "You can keep at least 2 flights current"))
+  use_by_keyboard(tab, "Logbook")
+  use_by_keyboard(tab, "Brisk")
+  for heading in ["#weeks", "#logbook"] {
+    use_by_keyboard(tab, css(".weeks tr:nth-child(1) .delete"))
+    use_by_keyboard(tab, css("dialog button", text: "Delete"))
+    expect tab.is_focused(css(heading))
+  }
+
+  expect tab.is_visible("There are no weeks at Brisk.")
+}

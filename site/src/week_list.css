@@ -1,2 +1,3 @@
 .weeks { padding: 0.25rem 1rem 0.5rem; border-radius: 0.75rem; background: var(--night); }
 .open { font-weight: 700; text-decoration: underline; }
+h2 { outline: none; }

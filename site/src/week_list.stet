@@ -1,5 +1,6 @@
 // The logbook's table of weeks.
 import fields
+import icons { Icon }
 import locale
 import extra/data_table
 import ./entry { Entry }
@@ -20,7 +21,7 @@ fn row_for(entry: Entry) -> Row {
   }
 }
 
-pub view WeekList(entries: List<Entry>) {
+pub view WeekList(entries: List<Entry>, on.delete: Entry) {
   live rows = entries.map(row_for)
   live columns = [
     data_table.column("began", "Began", sortable: false),
@@ -28,21 +29,27 @@ pub view WeekList(entries: List<Entry>) {
     data_table.column("days", "Finished", sortable: false),
     data_table.column("number", "Kept current", sortable: false),
     data_table.column("right", "Right", sortable: false),
+    data_table.actions_column("Delete"),
   ]
   live table = data_table.table(@rows, row => row.id, @columns)
 
-  fn open(id: Str) {
-    if entries.first_where(entry => entry.id == id) is some(entry) { session.open_past_week(entry) }
+  fn entry_in(row: Row) -> Entry {
+    entries.first_where(entry => entry.id == row.id) else panic("each row is made from an entry")
   }
 
   <section class="panel">
-    <h2>"Week by week"</h2>
+    <h2 id="weeks" tabindex="-1">"Week by week"</h2>
     <p class="note">"Choose a week's date to open its report."</p>
     <div class="weeks">
       <data_table.Table table={@table} label="Your weeks">
         view cell(row, field) {
           match field {
-            "began" => <button class="link open" on.click={open(row.id)}>{row.began}</button>
+            "began" => <button class="link open" on.click={session.open_past_week(entry_in(row))}>{row.began}</button>
+            "actions" => {
+              <button class="ghost icon delete" aria-label="Delete the week of {row.began}" title="Delete" on.click={on.delete(entry_in(row))}>
+                <Icon name={icons.trash_2}/>
+              </button>
+            }
             else => "{@table.cell_text(row, field)}"
           }
         }
