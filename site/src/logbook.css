@@ -3,6 +3,7 @@
 .segmented [aria-pressed="true"] { background: var(--ink); color: #fbf5e6; }
 .stub .primary { align-self: end; }
 
+.alert, .nothing { margin: 0; }
 .nothing { padding-block: 3rem; color: var(--soft); font-size: 1.05rem; text-align: center; }
 .delete-all { justify-self: center; min-height: 2.6rem; }
 

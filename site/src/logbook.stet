@@ -50,6 +50,7 @@ pub view Logbook() {
         </button>
       </div>
     </section>
+    <Warnings unread_count={archive.week_count - @entries.size}/>
     if @listed.is_empty() {
       <p class="panel nothing" role="status">{why_empty(@pace)}</p>
     } else {
@@ -81,7 +82,26 @@ fn why_empty(pace: Pace?) -> Text {
   match pace {
     _ if archive.is_loading => "Opening your logbook…"
     some(chosen) => "There are no weeks at {chosen.label}."
+    none if archive.is_unavailable or archive.week_count > 0 => "There are no weeks to show."
     none => "There are no weeks yet. Finish a day, and its week will be here."
+  }
+}
+
+view Warnings(unread_count: Int) {
+  if unread_count > 0 {
+    <p class="alert warning" role="status">
+      "{unread_count.with_noun("week", "weeks")} couldn't be read, and "
+      if unread_count == 1 { "is" } else { "are" }
+      " left out."
+    </p>
+  }
+  if archive.is_unavailable {
+    <p class="alert warning" role="alert">"The browser wouldn't open your saved weeks."</p>
+  }
+  if archive.has_failed {
+    <p class="alert warning" role="alert">
+      "The latest change to your logbook wasn't saved, and will be lost when you leave the page."
+    </p>
   }
 }
 

@@ -345,3 +345,86 @@ test "the logbook works by keyboard, and keeps the focus when a row goes" {
 
   expect tab.is_visible("There are no weeks at Brisk.")
 }
+
+fn warnings(tab: BrowserTab) -> List<Text> { tab.texts(css("main .alert")) }
+
+const one_unread: List<Text> = ["1 week couldn't be read, and is left out."]
+
+test "a damaged week is left out and counted, until all weeks are deleted" {
+  damaged = each(
+    first_format.replace("[0,4,6]", "[0,4,4]"),
+    first_format.replace("[0,4,6]", "[0,4,12]"),
+    first_format.replace("stroll", "crawl"),
+    first_format.first_bytes(100),
+  )
+  var player = new_player()
+  tab = player.tab
+  store_week(tab, "a", entry_of([0], began_ms: 1))
+  store_week(tab, "b", entry_of([1], began_ms: 2))
+  tab.store_file("weeks/c", damaged)
+  player.end_week()
+  tab.click("Logbook")
+  expect warnings(tab) == one_unread and totals(tab) == ["2", "9 of 10"]
+  expect rows(tab).size == 2 and chart(tab) == ["brisk 3", "brisk 2"]
+
+  tab.click("Play a week")
+  tab.click("Start the week")
+  player.play_day(all_day(:right, 3))
+  tab.reload()
+  tab.click("Logbook")
+  expect warnings(tab) == one_unread and totals(tab) == ["3", "14 of 15"]
+  for _ in 0..3 { delete_row(tab, 1) }
+  expect warnings(tab) == one_unread and tab.stored_file("weeks/c")?.text() == damaged
+
+  delete_all(tab)
+  expect warnings(tab) == [] and tab.is_visible(no_weeks) and tab.stored_file("weeks/c") is none
+}
+
+test "weeks that can't be read are counted together, at any pace" {
+  tab = open_tab("/")
+  tab.store_file("weeks/a", [u8(0xff), 0])
+  tab.store_file("weeks/b", first_format.replace("[0,9,6,2,9]", "[0,9]"))
+  tab.click("Logbook")
+  tab.click("Sprint")
+  expect warnings(tab) == ["2 weeks couldn't be read, and are left out."]
+}
+
+test "a week that the browser won't save can be played to its report, which says so" {
+  var player = new_player(size: 2)
+  tab = player.tab
+  tab.set_storage_full(true)
+  for size in 2..=6 {
+    player.play_day(all_day(:right, size))
+    player.leave_evening()
+  }
+
+  expect totals(tab) == ["30 of 30", "5", "Sprint"]
+  expect warnings(tab) == [
+    "This week wasn't saved, since the browser refused. It will be lost when you leave the page.",
+  ]
+  tab.click("Logbook")
+  expect warnings(tab)[0].contains("wasn't saved")
+  tab.reload()
+  tab.click("Logbook")
+  expect tab.is_visible(no_weeks) and warnings(tab) == []
+}
+
+test "only the week that was refused says so, until a later save takes it along" {
+  var player = new_player(size: 2)
+  tab = player.tab
+  for is_full in [false, true, false] {
+    tab.set_storage_full(is_full)
+    player.play_day(all_day(:right, 2))
+    player.end_week()
+    expect warnings(tab).size == Int(is_full)
+    tab.click("Logbook")
+    open_row(tab, if is_full { 2 } else { 1 })
+    expect warnings(tab) == []
+    tab.click("Play another week")
+    tab.click("Start the week")
+  }
+
+  tab.reload()
+  tab.click("Logbook")
+  expect totals(tab) == ["3", "12 of 12"]
+}

@@ -1,5 +1,6 @@
 // The closing report.
 import icons { Icon }
+import ./archive
 import ./entry { Entry }
 import ./figure { Figure, Portrait }
 import ./findings
@@ -16,6 +17,11 @@ import ./wording
 pub view Report(entry: Entry, is_from_logbook: Bool) {
   <div class="report">
     <BoardingPass entry={entry} is_from_logbook={is_from_logbook}/>
+    if archive.was_refused(entry.id) {
+      <p class="alert warning" role="alert">
+        "This week wasn't saved, since the browser refused. It will be lost when you leave the page."
+      </p>
+    }
     <Mistakes days={entry.days} advice_for={entry.pace}/>
     <DayByDay entry={entry}/>
     <Replay days={entry.days} groups={entry.groups}/>
