@@ -6,8 +6,9 @@ import ./saved_week { SavedWeek }
 
 live saved = storage.records<SavedWeek>("weeks")
 
-// The weeks that this tab has saved since everything was last on disk.
-var unwritten = Set<Text>()
+// The weeks that this tab has saved since everything was last on disk. A record takes a moment to
+// get there, and a reload in that moment would lose it, but a slot is written at once.
+live unwritten = storage.slot("unwritten weeks", Map<Text, SavedWeek>(), area: :session, shows_notice: false)
 
 pub live weeks = @saved.all
 pub live is_loading = @saved.is_loading
@@ -19,20 +20,27 @@ pub live week_count = @saved.all.size + @saved.unreadable.size
 
 // It writes the whole week, so one that was deleted meanwhile comes back with all its days.
 pub fn save(entry: Entry) {
-  @saved.set(entry.id, SavedWeek(entry))
-  @unwritten.add(entry.id)
+  week = SavedWeek(entry)
+  @saved.set(entry.id, week)
+  @unwritten.change(pending => pending[entry.id] = copy week)
 }
 
-task note_written {
-  restart on @saved.is_saved, @unwritten.size
-
-  if @saved.is_saved { @unwritten.clear() }
+task finish_saving {
+  for id, week in @unwritten.value { @saved.set(id, week) }
+  loop {
+    await until @saved.is_saved and not @unwritten.value.is_empty()
+    @unwritten.set(Map())
+  }
 }
 
-pub fn was_refused(id: Str) -> Bool { @has_failed and @unwritten.has(id) }
+pub fn was_refused(id: Str) -> Bool { @has_failed and @unwritten.value.has(id) }
 
-pub fn delete(id: Str) { @saved.remove(id) }
+pub fn delete(id: Str) {
+  @saved.remove(id)
+  if @unwritten.value.has(id) { @unwritten.change(pending => pending.retain((other, _) => other != id)) }
+}
 
 pub fn delete_all() {
   for id in @saved.all.keys() + @saved.unreadable { @saved.remove(id) }
+  @unwritten.set(Map())
 }

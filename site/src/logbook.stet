@@ -100,7 +100,7 @@ view Warnings(unread_count: Int) {
   }
   if archive.has_failed {
     <p class="alert warning" role="alert">
-      "The latest change to your logbook wasn't saved, and will be lost when you leave the page."
+      "The latest change to your logbook wasn't saved, and may be lost when you leave the page."
     </p>
   }
 }

@@ -400,7 +400,7 @@ test "a week that the browser won't save can be played to its report, which says
 
   expect totals(tab) == ["30 of 30", "5", "Sprint"]
   expect warnings(tab) == [
-    "This week wasn't saved, since the browser refused. It will be lost when you leave the page.",
+    "This week wasn't saved, since the browser refused. It may be lost when you leave the page.",
   ]
   tab.click("Logbook")
   expect warnings(tab)[0].contains("wasn't saved")
@@ -427,4 +427,16 @@ test "only the week that was refused says so, until a later save takes it along"
   tab.reload()
   tab.click("Logbook")
   expect totals(tab) == ["3", "12 of 12"]
+}
+
+test "a week that a reload overtook is saved afterward, and only once" {
+  tab = open_tab("/")
+  tab.store(:session, "unwritten weeks", `{"first":` + "{first_format}}", is_heard: false)
+  tab.reload()
+  other = open_tab("/")
+  other.click("Logbook")
+  expect rows(other) == ["Stroll, 1 day, at least 2 flights, 4 of 5"]
+  delete_row(other, 1)
+  tab.reload()
+  expect other.is_visible(no_weeks)
 }

@@ -19,7 +19,7 @@ pub view Report(entry: Entry, is_from_logbook: Bool) {
     <BoardingPass entry={entry} is_from_logbook={is_from_logbook}/>
     if archive.was_refused(entry.id) {
       <p class="alert warning" role="alert">
-        "This week wasn't saved, since the browser refused. It will be lost when you leave the page."
+        "This week wasn't saved, since the browser refused. It may be lost when you leave the page."
       </p>
     }
     <Mistakes days={entry.days} advice_for={entry.pace}/>
