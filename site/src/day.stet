@@ -9,9 +9,10 @@ pub data Answer { at: Size, flight: Flight, chosen: Gate, verdict: Verdict }
 // What the screen has to show now.
 pub type Scene = opening | announcement(Announcement) | question(Flight) | outcome(Answer)
 
-// `at` is the position of the beat that's showing.
+// `at` is the position of the beat that's showing. The script is shared, since the logbook copies
+// thousands of days.
 pub type Day {
-  pub readonly script: Script,
+  pub readonly script: Frozen<Script>,
   pub readonly at: Size = 0,
   pub readonly answers: List<Answer> = [],
 }
@@ -49,7 +50,7 @@ spec fn is_answer_to(answer: Answer, beat: Beat) -> Bool {
 pub fn Day.new(take script: Script) -> Day {
   claim result.at == 0 and result.answers.is_empty()
 
-  Day { script }
+  Day { script: Frozen.of(script) }
 }
 
 pub fn Day.board(self) -> read Board { @script.beats[@at].board }
