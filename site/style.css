@@ -95,4 +95,5 @@ main {
 }
 
 .panel h2 { margin: 0; color: var(--yellow); font-size: 1.15rem; }
+.alert { margin: 0; padding-inline: clamp(0.75rem, 2.5vw, 1.5rem); border: 1px solid var(--yellow); border-radius: 1rem; font-size: 1rem; }
 .note { margin: 0; color: var(--soft); font-size: 0.875rem; }

@@ -4,6 +4,7 @@ import ./entry { Entry }
 import ./player { all_day, new_player, with_slips }
 import ./report { play_mixed_week }
 import ./saved_week { SavedWeek, entry_of }
+import ./settings { Pace }
 
 with test_tabs
 
@@ -439,4 +440,37 @@ test "a week that a reload overtook is saved afterward, and only once" {
   delete_row(other, 1)
   tab.reload()
   expect other.is_visible(no_weeks)
+}
+
+test "nothing spills out of a long logbook, at any width" {
+  set_time_limit(120s)
+  tab = open_tab("/")
+  for at in 0..30 {
+    store_week(tab, "{at}", entry_of([1, 0, 1, 0, 4], size: 8, pace: Pace.all[at % 3], seed: at))
+  }
+
+  tab.store_file("weeks/damaged", "?")
+  tab.click("Logbook")
+  var misfits = List<Int>()
+  for width in 320..=1280 by 32 {
+    tab.resize(width, 800)
+    parts = "html, .logbook section, .segmented, .stub, .kinds li, .causes li, .weeks, .weeks > *"
+    if tab.overflows_horizontally(css(parts)) { misfits.push(width) }
+  }
+
+  expect misfits == []
+}
+
+test "a list of several pages reaches its oldest week, and the findings count every page" {
+  tab = open_tab("/")
+  for at in 0..26 {
+    store_week(tab, "{at}", entry_of([0], size: if at == 0 { 2 } else { 3 }, began_ms: u32(at)))
+  }
+
+  tab.click("Logbook")
+  expect rows(tab).size == 25 and totals(tab) == ["26", "129 of 129"] and chart(tab).size == 26
+  tab.click("Next page")
+  expect rows(tab) == ["Brisk, 1 day, at least 2 flights, 4 of 4"]
+  delete_row(tab, 1)
+  expect rows(tab).size == 25 and totals(tab) == ["25", "125 of 125"]
 }

@@ -16,12 +16,12 @@ import ./wording
 // A week that's opened from the logbook gets no record stamp.
 pub view Report(entry: Entry, is_from_logbook: Bool) {
   <div class="report">
-    <BoardingPass entry={entry} is_from_logbook={is_from_logbook}/>
     if archive.was_refused(entry.id) {
       <p class="alert warning" role="alert">
         "This week wasn't saved, since the browser refused. It may be lost when you leave the page."
       </p>
     }
+    <BoardingPass entry={entry} is_from_logbook={is_from_logbook}/>
     <Mistakes days={entry.days} advice_for={entry.pace}/>
     <DayByDay entry={entry}/>
     <Replay days={entry.days} groups={entry.groups}/>
