@@ -474,3 +474,11 @@ test "a list of several pages reaches its oldest week, and the findings count ev
   delete_row(tab, 1)
   expect rows(tab).size == 25 and totals(tab) == ["25", "125 of 125"]
 }
+
+test "a week is listed whatever the device's clock said when it began" {
+  tab = open_tab("/")
+  began = each("0000-01-01T00:00:00Z", "1969-12-31T23:59:59Z", "9999-12-31T23:59:59Z")
+  tab.store_file("weeks/first", first_format.replace("2027-01-09T18:30:00Z", began))
+  tab.click("Logbook")
+  expect rows(tab) == ["Stroll, 1 day, at least 2 flights, 4 of 5"] and chart(tab) == ["stroll 2"]
+}

@@ -76,7 +76,8 @@ pub fn pause() { @current.pause() }
 
 pub fn resume() { @current.resume() }
 
-// A week can't be taken up again. Browsers use their own words for this question, whenever the page would go.
+// A week can't be taken up again. Browsers use their own words for this question, whenever the page
+// would go.
 task ask_before_leaving {
   run while @screen == :playing
 

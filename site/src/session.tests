@@ -232,6 +232,7 @@ type Stage =
   | evening
   | report
   | home_again
+  | logbook
 
 fn player_at(stage: Stage) -> Player {
   if stage == :first_screen {
@@ -244,9 +245,10 @@ fn player_at(stage: Stage) -> Player {
   if stage is :announcement | :question | :outcome { player.begin_day() }
   if stage == :question { _ = player.await_question() }
   if stage == :outcome { _ = player.answer(:right) }
-  if stage is :evening | :report | :home_again { player.play_day(all_day(:right, 2)) }
-  if stage is :report | :home_again { player.end_week() }
+  if stage is :evening | :report | :home_again | :logbook { player.play_day(all_day(:right, 2)) }
+  if stage is :report | :home_again | :logbook { player.end_week() }
   if stage == :home_again { player.tab.click("Play another week") }
+  if stage == :logbook { player.tab.click("Logbook") }
   player
 }
 
@@ -254,7 +256,7 @@ test "the browser asks before the page is left just while a week is being played
   set_time_limit(120s)
   stage = each(Stage.all)
   tab = player_at(stage).tab
-  is_playing = stage is not :first_screen | :report | :home_again
+  is_playing = stage is not :first_screen | :report | :home_again | :logbook
   if is_playing and each(false, true) { tab.click("Pause") }
   if each(true, false) { tab.reload() } else { tab.visit("/") }
   expect tab.browser_messages() == List.filled(Int(is_playing), "Leave site?")
