@@ -5,7 +5,7 @@ A memory game in a web page. You mind a tour group whose flights keep being move
 It's written in Stet, whose pages are experimental, and it has only been tried in Chromium. These need Node 22.15 or later.
 
     stet run --watch       # serves it at http://127.0.0.1:8080
-    stet test --scripts    # test/stay.py also needs Python 3.10 and Chromium
+    stet test --scripts    # the scripts in test/ also need Python 3.10 and Chromium
     stet prove
     stet release           # writes the site to site/dist
 
@@ -25,7 +25,7 @@ Your settings, your record at each pace and your finished days are saved in the 
 
 A day is saved under its week when its last answer is given, and never before. It's saved as what was announced, who traveled and what you answered, so it never changes. There's no limit on weeks.
 
-The logbook opens from the first screen and from any report, always at all paces. It lists the weeks by when they began, newest first, and each opens its report, without a record stamp. Above the list are the findings for the chosen pace, which count each finished day of the listed weeks once:
+The logbook opens from the first screen and from any report, always at all paces. It lists the weeks by when they began, newest first, 25 to a page, and each date opens its report, without a record stamp. A week with no kept day is listed as "no group". Above the list are the findings for the chosen pace, which count each finished day of the listed weeks once, on every page:
 
 - The number of weeks, and the right answers out of all.
 - A chart of each week's number, oldest first. A week with no kept day is at 0.
@@ -34,7 +34,7 @@ The logbook opens from the first screen and from any report, always at all paces
 
 You can delete one week, or all weeks at every pace, after confirming. Records and settings stay. A deleted week that another tab is still playing comes back whole with its next finished day.
 
-A saved week that can't be read, or that breaks a rule of the game, is left out of everything. The logbook says how many there are, at any pace, and only deleting all weeks removes them. If the browser won't save, you can still play, and the page says so. Such a week stays in that tab's logbook until the page goes, and the next save tries it again.
+A saved week that can't be read, or that breaks a rule of the game, is left out of everything. The logbook says how many there are, at any pace, and only deleting all weeks removes them. If the browser won't save, you can still play, and the page says so. Such a week stays in that tab's logbook while the page is open, and the next save tries it again.
 
 ## Where the brief was silent
 
@@ -51,6 +51,8 @@ A saved week that can't be read, or that breaks a rule of the game, is left out 
 
 - If you agree to leave during a week, its finished days stay in the logbook, but the rest can't be played. That's also so if the browser crashes, or doesn't ask, as a phone's may not.
 - The logbook is only in this browser, and goes if the site's data is cleared.
+- A day takes a few milliseconds to reach the disk. A reload in that time doesn't lose it, but closing the tab or a crash could.
+- If the browser won't save, a notice at the foot of the window says so. On a phone it covers the B gates until it's dismissed.
 - A window that's covered but keeps the focus doesn't pause, so announcements go by behind it.
 - Two tabs that save at the same instant may lose a record.
 
@@ -71,26 +73,34 @@ These hold for every week that could be played. They don't say that the code nev
 - Monday's group has the size that was asked for. Each later one is one larger after a kept day and otherwise one smaller, from 2 to 8. The next day can begin just when today is over and isn't the fifth, and earlier days never change (week.stet).
 - The three kinds of mistake add up to the answers with a wrong gate. A habit is only named after three or more wrong answers, and is never a kind of mistake that you didn't make (findings.stet).
 - A kept day raises the record for its own pace to the number that it counts for, if that's larger. No other day changes a record, and none goes down (record_book.stet).
+- **A saved day never changes.** What's written down for a day is just its opening gates, its announcements and questions, and the gates that you chose. Reading that gives back the very same day, with the same boards and verdicts (saved_day.stet). Reading a week never draws a day or a group afresh, and keeps its date, pace and travelers (saved_week.stet). Only finished days go into it (entry.stet).
+- A saved week is only read if it has one to five finished days that keep the rules above (saved_week.stet, week.stet). Any week's finished days pass that check.
+- **The findings count each finished day of the listed weeks exactly once, and nothing else** (listing.stet). Each saved week that can be read is listed once, newest first, and choosing a pace keeps just the weeks at that pace. The counts of right answers and of each kind of mistake are the sums of those weeks' own.
+- New gate, Swap and Takeover add up to all the questions, and to all the wrong answers, and each percent is the nearest whole one (causes.stet). Which of the three a question goes to is only tested.
+- No week is deleted until you've said yes to a question, and only an answer saves a week (app.stet). The exception is that a page which is reloaded in the middle of a save finishes it.
 
 ### Where the proofs stop
 
-- **At the screen.** No claim says what's drawn. That the sign shows the game's announcement, and that the report and the copied result show the findings for the finished days, is only tested. So is that each control waits for a click or a key, and passes on the gate that was chosen.
+- **At the screen.** No claim says what's drawn. That the sign shows the game's announcement, and that the report, the copied result and the logbook show the findings for the right days, is only tested. So is that each control waits for a click or a key, and passes on the gate that was chosen.
 - **At the browser.** It's trusted to report a hidden tab, a lost focus or an attempt to leave, and to keep time. That the page keeps listening for those, starts a timer for each scene, and waits as long as it says (`let_pass`), is only tested. The claims in session.stet and app.stet also assume Stet's model of a page, which is experimental.
-- **At storage.** That a record is saved, with the week's own pace, and read back is only tested. Records that can't be read count as none.
+- **At storage.** That a record is saved, with the week's own pace, and read back is only tested. Records that can't be read count as none. These are only tested too: that a week is saved at each day's last answer, under a key of its own, that its JSON reads back, that the week which is deleted is the one that you chose, and the check on a saved week's travelers.
 
 ### Checked as it runs
 
-The planner panics if the script refuses an announcement that it has proposed, or its last-resort question. So a fault there could stop a day from starting, but couldn't make it unfair.
+The planner panics if the script refuses an announcement that it has proposed, or its last-resort question. So a fault there could stop a day from starting, but couldn't make it unfair. Sorting a question by its announcement panics if its flight has never moved, which the script rules out.
 
 ### Only tested
 
 - That the planner always finishes and never panics, uses all three kinds of announcement, lets any traveler ask at any turn or ask again, asks about each flight as often over many days, and hardly ever asks about the flight that has only just moved.
 - That someone who tracks exactly 3 flights and guesses the rest, starting from 3, is told 3 in at least 70% of weeks, and 5 or more in under 5%.
+- That with a 10% chance of a slip for each traveler after the first, someone who slips to any empty gate alike is told "Yes" in under 5% of weeks, and of ten-week logbooks. Someone whose slips are the previous gate 30% of the time is told so in at least 80% of five-week logbooks.
+- The logbook's rows, chart and warnings, with two tabs, damaged weeks, a full disk and the keyboard. One test keeps a week as this version saves it, so that later ones have to show it alike.
+- That 500 of the largest weeks open within two seconds of the page's load, and that a reload straight after a day's last answer keeps the day. test/logbook.py tries both in Chromium.
 - That a week can always be finished, whatever was pressed before.
 - That the browser asks before a week is left, and at no other time. test/stay.py reloads, goes Back and closes the tab in Chromium, and stays each time.
 - How long each pace is, and how long the opening board and a verdict stay.
 - The evening's sentence, the advice, the comparison with luck, when the report says "at least", and when it calls a week a record.
-- That nothing on the sign is cut off or covered, in windows from 320 to 2560 pixels wide and at least 280 high, at the browser's usual text size, and that nothing spills out of the report.
+- That nothing on the sign is cut off or covered, in windows from 320 to 2560 pixels wide and at least 280 high, at the browser's usual text size, and that nothing spills out of the report or the logbook.
 - The page. Its tests use a player that reads only the sign, and shares no code with the game. It gets a whole week right, and the report, chart and table are compared with what it heard and answered. It also gets a day right when every announcement and verdict is interrupted, by the pause button, the P key, a hidden tab, a lost focus or an attempt to leave. Other tests cover keys, records and small screens.
 
 No test listens to the chimes. The page hasn't been tried with a screen reader.
@@ -101,9 +111,10 @@ It's in site/src. Most views have a .css file beside them.
 
 | Files | What they have |
 |-|-|
-| board, verdict, script, planner, day, week, game, findings, advice, record_book, cast | The rules, with no vars or views |
-| session, settings, records, keys, sound | The state, the clock and the input |
-| app, welcome, play, sign, terminal, report, replay, routes, share | The screens |
+| board, verdict, script, planner, day, week, game, findings, causes, advice, record_book, cast | The rules, with no vars or views |
+| entry, saved_day, saved_week, listing | The rules for saving, reading and listing weeks |
+| session, settings, records, archive, keys, sound | The state, the clock and the input |
+| app, welcome, play, sign, terminal, report, habits, replay, routes, share, logbook, trend, week_list | The screens |
 | figure, scenery, flaps, notice, marks, wording | Drawings and sentences that they share |
 
-Of Stet's parts, it uses the look, icons, dialog, tabs, shortcuts, data_table and the router's `ask_before_leaving`. A gate is typed as two separate shortcuts, since a two-key sequence times out while the player thinks. The day-by-day strip is a plain list and not a data_table, as it's a picture of the group's size whose order mustn't change.
+Of Stet's parts, it uses the look, icons, dialog, tabs, shortcuts, data_table and the router's `ask_before_leaving`. A gate is typed as two separate shortcuts, since a two-key sequence times out while the player thinks. The day-by-day strip is a plain list and not a data_table, as it's a picture of the group's size whose order mustn't change. Stet has no part for charts, so those are plain SVG.
