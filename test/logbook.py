@@ -37,7 +37,11 @@ def reload_at_last_answer(tab):
     tab.send("Runtime.evaluate", expression=f"{ANSWER}; setTimeout(() => location.reload())")
     while not tab.prompts:
         tab.receive()
-    tab.call("Page.handleJavaScriptDialog", accept=True)
+    tab.send("Page.handleJavaScriptDialog", accept=True)
+
+    # The old page would take a question with it as it goes.
+    while tab.receive().get("method") != "Page.loadEventFired":
+        pass
     tab.click("Logbook")
     tab.wait_until(f"/^1, . of 4$/.test({TOTALS})")
 
