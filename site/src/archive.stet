@@ -8,7 +8,8 @@ live saved = storage.records<SavedWeek>("weeks")
 
 // The weeks that this tab has saved since everything was last on disk. A record takes a moment to
 // get there, and a reload in that moment would lose it, but a slot is written at once.
-live unwritten = storage.slot("unwritten weeks", Map<Text, SavedWeek>(), area: :session, shows_notice: false)
+live unwritten =
+  storage.slot("unwritten weeks", Map<Text, SavedWeek>(), area: :session, shows_notice: false)
 
 pub live weeks = @saved.all
 pub live is_loading = @saved.is_loading
@@ -37,7 +38,9 @@ pub fn was_refused(id: Str) -> Bool { @has_failed and @unwritten.value.has(id) }
 
 pub fn delete(id: Str) {
   @saved.remove(id)
-  if @unwritten.value.has(id) { @unwritten.change(pending => pending.retain((other, _) => other != id)) }
+  if @unwritten.value.has(id) {
+    @unwritten.change(pending => pending.retain((other, _) => other != id))
+  }
 }
 
 pub fn delete_all() {

@@ -123,6 +123,8 @@ fn beats_guessing(days: [Day], verdict: Verdict, pool: Pool) -> Bool {
 
 // Someone who knows which gates are taken, and guesses among the rest, often lands on an old one.
 fn stands_out(days: [Day], kind: Verdict) -> Bool {
+  claim if result { answers_judged(days, kind) > 0 }
+
   beats_guessing(days, kind, :wrong_gates)
     and (kind != :outdated or beats_guessing(days, kind, :empty_gates))
 }

@@ -44,6 +44,7 @@ pub fn SavedWeek.read(self, id: Str) -> Entry? {
     entry.id == id and describes_entry(self, entry) and is_sound(entry)
   }
 
+  claim if result is some(entry) { could_be_a_week(entry.days) }
   claim every entry: Entry {
     if entry.id == id and describes_entry(self, entry) and is_sound(entry) { result == entry }
   }

@@ -34,7 +34,9 @@ pub view Trend(newest_first: List<Entry>) {
       <h2>"Flights kept current"</h2>
       <ul class="legend">
         for pace in Pace.all if @points.any(point => point.pace == pace) key pace.name {
-          <li><svg viewBox="-8 -8 16 16" aria-hidden="true"><Shape pace={pace}/></svg>{pace.label}</li>
+          <li>
+            <svg viewBox="-8 -8 16 16" aria-hidden="true"><Shape pace={pace}/></svg>{pace.label}
+          </li>
         }
       </ul>
     </header>

@@ -44,9 +44,16 @@ pub view WeekList(entries: List<Entry>, on.delete: Entry) {
       <data_table.Table table={@table} label="Your weeks">
         view cell(row, field) {
           match field {
-            "began" => <button class="link open" on.click={session.open_past_week(entry_in(row))}>{row.began}</button>
+            "began" => <button class="link open" on.click={session.open_past_week(entry_in(row))}>
+              {row.began}
+            </button>
             "actions" => {
-              <button class="ghost icon delete" aria-label="Delete the week of {row.began}" title="Delete" on.click={on.delete(entry_in(row))}>
+              <button
+                class="ghost icon delete"
+                aria-label="Delete the week of {row.began}"
+                title="Delete"
+                on.click={on.delete(entry_in(row))}
+              >
                 <Icon name={icons.trash_2}/>
               </button>
             }
