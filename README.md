@@ -19,7 +19,7 @@ A kept day counts for the travelers that you never sent to a wrong gate: the who
 
 The report also sorts your wrong answers, and replays each day as a chart. It suggests a slower or quicker pace only if there is one, a smaller group only if no finished day had 2, and a larger group only if none had 8. Day by day, a kept day with a slip reads "3 of 4 flights kept".
 
-Your settings, your record at each pace and your finished days are saved in the browser. A week can't be taken up again, so while one is being played, paused or not, the browser asks before the page is reloaded, closed or left. If you stay, you lose nothing. It doesn't ask on the other screens, unless something has yet to be saved.
+Your settings, your record at each pace and your finished days are saved in the browser. An unfinished day isn't, so while a week is being played, paused or not, the browser asks before the page is reloaded, closed or left. If you stay, you lose nothing. It doesn't ask on the other screens, unless something has yet to be saved.
 
 ## The logbook
 
@@ -36,20 +36,28 @@ You can delete one week, or all weeks at every pace, after confirming. Records a
 
 A saved week that can't be read, or that breaks a rule of the game, is left out of everything. The logbook says how many there are, at any pace, and only deleting all weeks removes them. If the browser won't save, you can still play, and the page says so. Such a week stays in that tab's logbook while the page is open, and the next save tries it again.
 
+## Carrying on a week
+
+Each listed week with fewer than five days has a "Carry on" button. It opens the departures of the first day that you hadn't finished, at that week's own pace, and leaves your settings alone. The group's size follows from the last finished day. The day is drawn afresh each time, travelers and all, and an earlier try at it counts for nothing.
+
+From there it's a week like any other. Its days are saved under the same date, and its report covers all of them. The stamp compares the week's number with your record as it stood when you carried on, or as in any week, with a better one that another tab has set since.
+
+Two tabs can have the same week open, but a saved day never changes, so the first to finish a day keeps it. The other tab then stops, says why, and offers the logbook, where the week can be carried on from its latest day.
+
 ## Where the brief was silent
 
 - An **outdated gate** is any empty gate that the flight had earlier that day. **Someone else's** is another flight's current gate, even if this flight had it several moves ago. An **invention** is an empty gate that this flight never had, even if another flight once did.
 - A gate has **just** been left only until the next announcement or question.
 - Only a flight that has moved is asked about, so each question has an old answer to resist.
 - There are usually more gates to invent than old ones to remember, so counts alone would mislead. The report only calls a kind of mistake a habit if you made three or more mistakes, and that kind is at least two standard deviations above blind guessing at those same questions. This is a game, and not a clinical test.
-- Someone who guesses among the empty gates has no old-gate habit. So for a "Yes", outdated gates must also be two standard deviations above blind guessing among the empty gates, counting only the wrong answers that chose one. Otherwise the other two kinds are tried. The luck that's shown is still that of all eleven wrong gates.
+- Someone who guesses among the empty gates has no old-gate habit. So for a "Yes", outdated gates must also be two standard deviations above blind guessing among the empty gates, counting only the wrong answers that chose one. Otherwise the other two kinds are tried. The luck that's shown is still that of all eleven wrong gates. If, after three or more wrong answers, outdated gates stand out against that luck but not among the empty gates, a sentence under the answer says that such guessing could explain them.
 - The right gate is shown after each answer. Whose gate you chose is kept for the report.
 - If you pause, hide the tab, leave the window or are asked whether to leave during an announcement, the game pauses. When you resume, the announcement is shown again in full, and marked as a repeat.
 - If you end a week early, the unfinished day is left out of the report.
 
 ## Limits
 
-- If you agree to leave during a week, its finished days stay in the logbook, but the rest can't be played. That's also so if the browser crashes, or doesn't ask, as a phone's may not.
+- If you agree to leave during a week, its finished days stay in the logbook, but the day that you were in is lost. That's also so if the browser crashes, or doesn't ask, as a phone's may not.
 - The logbook is only in this browser, and goes if the site's data is cleared.
 - A day takes a few milliseconds to reach the disk. A reload in that time doesn't lose it, but closing the tab or a crash could.
 - If the browser won't save, a notice at the foot of the window says so. On a phone it covers the B gates until it's dismissed.
