@@ -129,6 +129,20 @@ fn stands_out(days: [Day], kind: Verdict) -> Bool {
     and (kind != :outdated or beats_guessing(days, kind, :empty_gates))
 }
 
+// Whether outdated gates look like a habit beside the luck that's shown, and yet aren't called one.
+pub fn empty_gates_could_explain(days: [Day]) -> Bool {
+  claim if result {
+    wrong_answers(days) >= 3 and answers_judged(days, :outdated) > 0
+  }
+
+  // It never takes back a "Yes".
+  claim if result { diagnose(days) != :tripped_by(:outdated) }
+
+  mistake_count(days) >= fewest_telling_mistakes
+    and beats_guessing(days, :outdated, :wrong_gates)
+    and not beats_guessing(days, :outdated, :empty_gates)
+}
+
 // Outdated gates are tried first, since they're what the player came to find out about.
 pub fn diagnose(days: [Day]) -> Diagnosis {
   claim (result == :flawless) == (wrong_answers(days) == 0)

@@ -93,6 +93,24 @@ test "outdated gates have to stand out among the empty gates too" {
   expect count_by_luck(slips(8, 5, 4), :outdated).to_fixed(3) == (9.0 / 11.0).to_fixed(3)
 }
 
+test "the empty gates are only mentioned if they alone keep outdated gates from standing out" {
+  expect [2, 3, 4, 5].map(outdated => empty_gates_could_explain(slips(8, outdated, 9 - outdated)))
+    == [false, true, true, false]
+  expect not empty_gates_could_explain([])
+}
+
+test "the empty gates are mentioned from the third wrong answer, and never before" {
+  // Every empty gate is an old one, so no number of these stands out among them.
+  two = slips(8, 2, 0, old_gates: 4)
+  three = slips(8, 3, 0, old_gates: 4)
+  expect empty_gates_could_explain(three) and not empty_gates_could_explain(two)
+
+  // Only their number rules these two out.
+  pair = slips(8, 1, 0) + slips(8, 1, 0, old_gates: 4)
+  expect beats_guessing(pair, :outdated, :wrong_gates)
+  expect not beats_guessing(pair, :outdated, :empty_gates) and not empty_gates_could_explain(pair)
+}
+
 test "other people's gates play no part in the comparison with the empty gates" {
   expect diagnose(slips(8, 5, 4) + List.filled(6, one_question(8, 1, 1))) == :tripped_by(:outdated)
 }

@@ -1,6 +1,6 @@
 h3, p { margin: 0; }
 
-.diagnosis { color: var(--soft); font-size: 1.05rem; }
+.diagnosis, .caveat { color: var(--soft); font-size: 1.05rem; }
 .diagnosis strong { display: block; color: white; font-size: 1.5rem; }
 
 ul {

@@ -17,6 +17,11 @@ pub view Mistakes(days: List<Day>, advice_for: Pace?) {
       <strong>{wording.diagnosis(@diagnosis)}</strong>
       " {wording.diagnosis_detail(@diagnosis, days, advice_for)}"
     </p>
+    if findings.empty_gates_could_explain(days) {
+      <p class="caveat">
+        "Outdated gates came up often, but guessing among the empty gates could explain that."
+      </p>
+    }
     <ul class="kinds">
       for kind in mistakes key kind.name {
         <Kind kind={kind} days={days} is_culprit={@diagnosis == :tripped_by(kind)}/>

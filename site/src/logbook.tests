@@ -1,8 +1,10 @@
 import json
 import test_tabs { BrowserTab, css, open_tab, wait }
+import ./board { Gate }
 import ./entry { Entry }
 import ./player { all_day, new_player, with_slips }
 import ./report { play_mixed_week }
+import ./saved_day { SavedDay }
 import ./saved_week { SavedWeek, entry_of }
 import ./settings { Pace }
 
@@ -212,6 +214,40 @@ test "every finding follows the chosen pace, and none suggests a pace or a group
   expect tab.texts(css(".causes .count")).all(percent => percent == "0%")
   tab.click("Sprint")
   expect Set.of(tab.texts(css(".causes .count"))) == Set.of(["100%"])
+}
+
+// A Monday of 8 in which each asker has just moved to the gate that the one before left, so that
+// one of the four empty gates is outdated. Nobody ever has B6.
+fn monday_of_eight(outdated: Int, invented: Int) -> SavedWeek {
+  var day = SavedDay { gates: [0, 1, 2, 3, 4, 5, 6, 7], cues: [], choices: [] }
+  for turn in 0..10 {
+    (left, right) = (Gate(turn % 9), Gate((turn + 8) % 9))
+    day.cues += [:announce(:move(turn % 8, right)), :ask(turn % 8)]
+    day.choices.push(
+      if turn < outdated { left } else if turn < outdated + invented { 11 } else { right }
+    )
+  }
+
+  SavedWeek { ..SavedWeek(entry_of([0], size: 8)), days: [day] }
+}
+
+test "the logbook and a report say when guessing among the empty gates could explain old answers" {
+  sentence = "Outdated gates came up often, but guessing among the empty gates could explain that."
+  (outdated, invented, answer, is_said) = each(
+    (4, 5, "No clear sign of it.", true),
+    (3, 6, "No, you lose the gate altogether.", true),
+    (2, 7, "No, you lose the gate altogether.", false),
+    (5, 4, "Yes, they do.", false),
+    (2, 0, "Too few slips to tell.", false),
+  )
+  tab = open_tab("/")
+  tab.store_file("weeks/a", json.encode(monday_of_eight(outdated, invented)))
+  tab.click("Logbook")
+  if each(false, true) { open_row(tab, 1) }
+  expect diagnosis(tab) == answer and tab.is_visible(sentence) == is_said
+  if outdated == 4 {
+    expect tab.texts(css(".verdict-outdated .bar")) == ["You 4", "Luck 0.8"]
+  }
 }
 
 // This is how the first version of the logbook saved a week. No seed would draw this day. Bern,
