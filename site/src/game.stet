@@ -1,9 +1,10 @@
 // When a week may move on. session.stet keeps a Game, and tells it of clicks and of time passing.
 import ./board { Gate }
 import ./day { Scene }
+import ./entry { Entry }
 import ./planner { GroupSize }
 import ./settings { Pace }
-import ./week { Week }
+import ./week { Week, could_be_a_week }
 
 // A double click on the button before mustn't dismiss the opening board unread.
 const shortest_opening = 1s
@@ -38,21 +39,23 @@ pub type Game {
 }
   claim if @is_evening { @week.today.is_over() }
   // Nothing happens to a week that's paused, or off the screen.
-  claim every pub method except [start_week] {
+  claim every pub method except [start_week, carry_on] {
     if old @is_paused or old @screen != :playing { @week == old @week }
   }
-  // It stays that way until the player resumes it, or starts another.
-  claim every pub method except [start_week, resume] {
+  // It stays that way until the player resumes it, or starts or carries on another.
+  claim every pub method except [start_week, carry_on, resume] {
     if old @is_paused { @is_paused }
   }
-  claim every pub method except [start_week] {
+  claim every pub method except [start_week, carry_on] {
     if old @screen != :playing { @screen != :playing }
   }
   // Only its time running out ends an announcement. No click or key does.
-  claim every pub method except [start_week, note_shown] {
+  claim every pub method except [start_week, carry_on, note_shown] {
     if old @scene() is :announcement(_) { @week == old @week }
   }
-  claim every pub method except [start_week] { @pace == old @pace and is_next(old @week, @week) }
+  claim every pub method except [start_week, carry_on] {
+    @pace == old @pace and is_next(old @week, @week)
+  }
   // A number is never used twice, and lasts only while the same scene stays in view or out of it.
   claim every pub method {
     @showing > old @showing
@@ -63,7 +66,7 @@ pub type Game {
         and @screen == old @screen)
   }
   // An announcement that's new is never marked as a repeat, and one that's marked stays so.
-  claim every pub method except [start_week, resume] {
+  claim every pub method except [start_week, carry_on, resume] {
     if @scene() is :announcement(_) { @is_repeat == (old @is_repeat and @week == old @week) }
   }
 
@@ -94,8 +97,27 @@ pub fn Game.start_week(edit self, size: GroupSize, seed: Int, pace: Pace) {
   claim @week.weekday() == 0 and @week.today.group_size() == size and @pace == pace
   claim @scene() == :opening and not @has_settled and @is_in_view()
 
+  @open_week(Week(size, seed), pace)
+}
+
+// Returns false, and does nothing, if the week has no day left to play.
+pub fn Game.carry_on(edit self, entry: Entry, seed: Int) -> Bool {
+  claim result == (could_be_a_week(entry.days) and entry.days.size < 5)
+  claim if result {
+    @week.earlier_days == entry.days and @week.today.answers.is_empty() and @pace == entry.pace
+  } else {
+    identical(self, old self)
+  }
+
+  claim if result { @scene() == :opening and not @has_settled and @is_in_view() }
+
+  @open_week(Week.carry_on(entry.days, seed) else return false, entry.pace)
+  true
+}
+
+fn Game.open_week(edit self, take week: Week, pace: Pace) {
   @is_evening = false
-  @week = Week(size, seed)
+  @week = week
   @pace = pace
   @screen = :playing
   @is_paused = false

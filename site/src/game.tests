@@ -1,3 +1,5 @@
+import ./saved_week { entry_of }
+
 // Lets the scene's timer run out.
 fn wait_out(edit game: Game) {
   time = game.time_needed() else panic("this scene waits for the player")
@@ -46,6 +48,16 @@ test "a timer from one week counts for nothing in the next" {
   game.dismiss_opening()
   game.note_shown(showing, 2s)
   expect game.week.today.at == 1
+}
+
+test "a week is carried on at its own pace, unless it has had its five days" {
+  var game = at_first_announcement()
+  game.pause()
+  expect not game.carry_on(entry_of([0, 0, 0, 0, 0], pace: :stroll), 2)
+  expect game.is_paused and game.pace == :sprint
+  expect game.carry_on(entry_of([0, 0, 0, 2], pace: :stroll), 2)
+  expect game.is_in_view() and game.pace == :stroll and game.scene() == :opening
+  expect game.week.is_last_day() and game.week.today.group_size() == 5
 }
 
 test "a question takes no answer while it's paused or off the screen" {

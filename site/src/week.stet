@@ -46,6 +46,24 @@ pub fn Week.new(size: GroupSize, seed: Int) -> Week {
   Week { seed, today: new_day(size, seed, 0) }
 }
 
+// Opens the day after a week's finished days. It returns none if they leave no such day.
+pub fn Week.carry_on(days: [Day], seed: Int) -> Week? {
+  claim (result is not none) == (could_be_a_week(days) and days.size < 5)
+  claim if result is some(week) {
+    week.earlier_days == days and week.today.at == 0 and week.today.answers.is_empty()
+  }
+
+  if not could_be_a_week(days) or not has_days_left(days) { return none }
+  today = new_day(next_size(days[days.size - 1]), seed, days.size)
+  Week { seed, earlier_days: days, today }
+}
+
+pub fn has_days_left(finished: [Day]) -> Bool {
+  claim result == (finished.size < 5)
+
+  finished.size < weekdays.size
+}
+
 fn new_day(size: GroupSize, seed: Int, weekday: Size) -> Day {
   var rng = random.stream(seed, weekday)
   Day(plan_day(size, edit rng))
@@ -113,6 +131,17 @@ pub fn could_be_a_week(days: [Day]) -> Bool {
   }
 
   1 <= days.size <= weekdays.size
+}
+
+// Wherever a week is left, carrying it on opens the day that was next, with the same size of group.
+pub proof fn carries_on_as_if_never_left(week: Week, seed: Int) {
+  spec days = week.finished_days()
+  spec size = if week.today.is_over() { week.tomorrows_size() } else { week.today.group_size() }
+  claim if 1 <= days.size < 5 {
+    Week.carry_on(days, seed) is some(again)
+      and again.finished_days() == days
+      and again.today.group_size() == size
+  }
 }
 
 // A kept day counts for the whole group, or for one fewer after a slip.

@@ -55,6 +55,25 @@ test "any week has five days, each sized by how the one before went" (
   expect week.weekday() == 4 and week.finished_days().size == 5
 }
 
+test "a week that's left and carried on before every day has the same groups, and ends on Friday" (
+  first_size: GroupSize,
+  seeds: [Int; 5],
+  good_days: [Bool; 5],
+) {
+  var week = Week(first_size, 1)
+  for weekday, is_good in good_days {
+    if weekday > 0 {
+      week = Week.carry_on(week.finished_days(), seeds[weekday]) else never
+    }
+
+    finish_today(edit week, if is_good { 0 } else { largest_group })
+  }
+
+  days = week.finished_days()
+  expect days.map(day => Int(day.group_size())) == sizes_after(first_size, good_days)
+  expect Week.carry_on(days, seeds[0]) is none and Week.carry_on([], seeds[0]) is none
+}
+
 test "a day that's under way can't be skipped, and isn't reported" {
   var week = Week(3, 1)
   week.step()
