@@ -8,6 +8,7 @@ import ./report { Report }
 import ./session
 import ./sign
 import ./terminal
+import ./week_list
 import ./welcome { Welcome }
 
 // No handler or task can go round the claims on these functions.
@@ -15,6 +16,7 @@ claim never uses Game.note_shown except [session.play_showing]
 
 // No timer acts for the player. Each of their moves comes only from the control that's for it.
 claim never uses Game.start_week except [welcome.Choices]
+claim never uses Game.carry_on except [week_list.CarryOnButton]
 claim never uses Game.dismiss_opening except [sign.Departures]
 claim never uses Game.direct_to except [terminal.GateButton, keys.press]
 claim never uses Game.start_tomorrow except [sign.Evening]

@@ -13,19 +13,19 @@ with test_tabs
 const no_weeks = "There are no weeks yet. Finish a day, and its week will be here."
 
 // Each listed week, without its date.
-fn rows(tab: BrowserTab) -> List<Text> {
+pub fn rows(tab: BrowserTab) -> List<Text> {
   List.filled_by(tab.count(css(".weeks .open")), at => {
     tab.texts(css(".weeks tbody tr:nth-child({at + 1}) > :nth-child(n+2):nth-child(-n+5)"))
       .join(", ")
   })
 }
 
-fn totals(tab: BrowserTab) -> List<Text> { tab.texts(css(".stub dd")) }
+pub fn totals(tab: BrowserTab) -> List<Text> { tab.texts(css(".stub dd")) }
 
 fn diagnosis(tab: BrowserTab) -> Text { tab.texts(css(".diagnosis strong")).join("") }
 
 // The chart's marks from left to right, each as its pace and the number that it's level with.
-fn chart(tab: BrowserTab) -> List<Text> {
+pub fn chart(tab: BrowserTab) -> List<Text> {
   var marks = List<Text>(), last_x = 0.0
   for at in 0..tab.count(css(".point")) {
     point = ".plot > svg:nth-of-type({at + 1})"
@@ -40,14 +40,16 @@ fn chart(tab: BrowserTab) -> List<Text> {
   marks
 }
 
-fn store_week(tab: BrowserTab, id: Str, entry: Entry) {
+pub fn store_week(tab: BrowserTab, id: Str, entry: Entry) {
   tab.store_file("weeks/{id}", json.encode(SavedWeek(entry)))
 }
 
-fn open_row(tab: BrowserTab, number: Int) { tab.click(css(".weeks tr:nth-child({number}) .open")) }
+pub fn open_row(tab: BrowserTab, number: Int) {
+  tab.click(css(".weeks tr:nth-child({number}) .open"))
+}
 
 // All that a report shows or copies, day by day, with its drawings.
-fn whole_report(tab: BrowserTab) -> List<Text> {
+pub fn whole_report(tab: BrowserTab) -> List<Text> {
   var parts = List<Text>()
   for day in tab.texts(css("[role=tab]")) {
     tab.click(day)
@@ -252,7 +254,7 @@ test "the logbook and a report say when guessing among the empty gates could exp
 
 // This is how the first version of the logbook saved a week. No seed would draw this day. Bern,
 // Nice and Rome start at A1, A5 and B1, and the third question is answered wrongly.
-const first_format = `{"began":"2027-01-09T18:30:00Z","pace":"stroll",`
+pub const first_format = `{"began":"2027-01-09T18:30:00Z","pace":"stroll",`
   + `"days":[{"gates":[0,4,6],"cues":[`
   + `{"announce":{"move":[0,9]}},{"announce":{"takeover":[1,0]}},{"ask":1},`
   + `{"announce":{"move":[1,2]}},{"ask":0},`
@@ -282,7 +284,7 @@ test "a kind of announcement that no question followed has no percent" {
   expect tab.texts(css(".causes li"))[2] == "Takeover No questions yet"
 }
 
-fn delete_row(tab: BrowserTab, number: Int, answer: Str = "Delete") {
+pub fn delete_row(tab: BrowserTab, number: Int, answer: Str = "Delete") {
   tab.click(css(".weeks tr:nth-child({number}) .delete"))
   tab.click(css("dialog button", text: answer))
 }
@@ -354,7 +356,7 @@ test "a deleted week comes back whole if another tab plays on, and records and s
 }
 
 // Presses Tab until the target has the focus, and then Enter.
-fn use_by_keyboard(tab: BrowserTab, target: Str) {
+pub fn use_by_keyboard(tab: BrowserTab, target: Str) {
   for _ in 0..30 {
     if not tab.is_focused(target) { tab.press("tab") }
   }
@@ -383,7 +385,7 @@ test "the logbook works by keyboard, and keeps the focus when a row goes" {
   expect tab.is_visible("There are no weeks at Brisk.")
 }
 
-fn warnings(tab: BrowserTab) -> List<Text> { tab.texts(css("main .alert")) }
+pub fn warnings(tab: BrowserTab) -> List<Text> { tab.texts(css("main .alert")) }
 
 const one_unread: List<Text> = ["1 week couldn't be read, and is left out."]
 
@@ -485,6 +487,7 @@ test "nothing spills out of a long logbook, at any width" {
     store_week(tab, "{at}", entry_of([1, 0, 1, 0, 4], size: 8, pace: Pace.all[at % 3], seed: at))
   }
 
+  store_week(tab, "unfinished", entry_of([0, 0, 0, 0], size: 8, pace: :stroll, began_ms: 1))
   tab.store_file("weeks/damaged", "?")
   tab.click("Logbook")
   var misfits = List<Int>()

@@ -16,10 +16,8 @@ var current = Game()
 // The seed is drawn ahead, so that the first screen can show Monday's group.
 pub var next_seed = new_seed()
 
-var week_id = ""
-var began = Clock.now()
-
-// The record at this pace when the week began.
+// The week, and the record at its pace, as they stood when it was started or carried on.
+var entry_at_start = Entry("", @current.week, @current.pace, Clock.now())
 pub var record_at_start: Size? = none
 
 // The saved week whose report the logbook has opened.
@@ -36,16 +34,23 @@ pub live scene = @current.scene()
 pub live answer: Answer? = if @scene is :outcome(given) and not @is_evening { given } else { none }
 pub live group = group_for(@week.seed, @week.weekday(), @week.today.group_size())
 
-pub fn week_so_far() -> Entry { Entry(@week_id, @week, @pace, @began) }
+pub fn week_so_far() -> Entry { @entry_at_start.brought_up_to(@week) }
 
 fn new_seed() -> Int { Random.below(1_000_000_000) }
 
 pub fn start_week() {
   @current.start_week(settings.first_size, @next_seed, settings.pace)
-  @week_id = page.uuid()
-  @began = Clock.now()
   @next_seed = new_seed()
-  @record_at_start = records.best_at(@pace)
+  note_start(Entry(page.uuid(), @week, @pace, Clock.now()))
+}
+
+pub fn carry_on(entry: Entry) {
+  if @current.carry_on(entry, new_seed()) { note_start(entry) }
+}
+
+fn note_start(entry: Entry) {
+  @entry_at_start = entry
+  @record_at_start = records.best_at(entry.pace)
 }
 
 pub fn start_tomorrow() { @current.start_tomorrow() }
@@ -76,8 +81,8 @@ pub fn pause() { @current.pause() }
 
 pub fn resume() { @current.resume() }
 
-// A week can't be taken up again. Browsers use their own words for this question, whenever the page
-// would go.
+// An unfinished day can't be taken up again. Browsers use their own words for this question,
+// whenever the page would go.
 task ask_before_leaving {
   run while @screen == :playing
 

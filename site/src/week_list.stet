@@ -5,6 +5,7 @@ import locale
 import extra/data_table
 import ./entry { Entry }
 import ./session
+import ./week { has_days_left }
 import ./wording
 
 data Row { id: Text, began: Text, pace: Text, days: Text, number: Text, right: Text }
@@ -29,6 +30,7 @@ pub view WeekList(entries: List<Entry>, on.delete: Entry) {
     data_table.column("days", "Finished", sortable: false),
     data_table.column("number", "Kept current", sortable: false),
     data_table.column("right", "Right", sortable: false),
+    data_table.column("next", "Next day", has_data: false),
     data_table.actions_column("Delete"),
   ]
   live table = data_table.table(@rows, row => row.id, @columns)
@@ -47,6 +49,7 @@ pub view WeekList(entries: List<Entry>, on.delete: Entry) {
             "began" => <button class="link open" on.click={session.open_past_week(entry_in(row))}>
               {row.began}
             </button>
+            "next" => <CarryOnButton entry={entry_in(row)}/>
             "actions" => {
               <button
                 class="ghost icon delete"
@@ -64,4 +67,16 @@ pub view WeekList(entries: List<Entry>, on.delete: Entry) {
     </div>
     <data_table.Footer table={@table} label="Pages of weeks"/>
   </section>
+}
+
+view CarryOnButton(entry: Entry) {
+  if has_days_left(entry.days) {
+    <button
+      class="carry-on"
+      aria-label="Carry on the week of {locale.date_time(entry.began)}"
+      on.click={session.carry_on(entry)}
+    >
+      "Carry on"
+    </button>
+  }
 }
