@@ -1,5 +1,5 @@
-// The weeks that are kept in the browser. Each has a key of its own, and only the tab that's
-// playing it saves there, so tabs can't undo each other's saves.
+// The weeks that are kept in the browser. Each has a key of its own. Several tabs may be playing
+// one week, so a save there may only add days.
 import storage
 import ./entry { Entry }
 import ./saved_week { SavedWeek }
@@ -22,12 +22,29 @@ pub live week_count = @saved.all.size + @saved.unreadable.size
 // It writes the whole week, so one that was deleted meanwhile comes back with all its days.
 pub fn save(entry: Entry) {
   week = SavedWeek(entry)
-  @saved.set(entry.id, week)
-  @unwritten.change(pending => pending[entry.id] = copy week)
+  if may_save(entry.id, week) { write(entry.id, week) }
+}
+
+// Whether another tab has saved a day of this week that the entry lacks.
+pub fn is_overtaken(entry: Entry) -> Bool { not may_save(entry.id, SavedWeek(entry)) }
+
+fn may_save(id: Str, week: SavedWeek) -> Bool {
+  claim if @saved.all.get(id) is some(other) { result == week.may_replace(other) } else { result }
+
+  week.may_replace(@saved.all.get(id) else return true)
+}
+
+fn write(id: Str, week: SavedWeek) {
+  @saved.set(id, week)
+  @unwritten.change(pending => pending[id] = copy week)
 }
 
 task finish_saving {
-  for id, week in @unwritten.value { @saved.set(id, week) }
+  await until not @saved.is_loading
+  for id, week in @unwritten.value {
+    if may_save(id, week) { @saved.set(id, week) }
+  }
+
   loop {
     await until @saved.is_saved and not @unwritten.value.is_empty()
     @unwritten.set(Map())

@@ -31,7 +31,7 @@ pub view Play() {
     </header>
     <Sign/>
     <Terminal/>
-    if session.is_paused { <PauseDialog/> }
+    if session.is_overtaken { <OvertakenDialog/> } else if session.is_paused { <PauseDialog/> }
   </div>
 }
 
@@ -63,6 +63,21 @@ view PauseDialog() {
       <div class="row">
         <button class="primary" autofocus on.click={session.resume()}>"Resume"</button>
         <button on.click={session.show_report()}>"End the week"</button>
+      </div>
+    </div>
+  </dialog.Dialog>
+}
+
+view OvertakenDialog() {
+  <dialog.Dialog aria-label="Carried on elsewhere" on.close={session.show_logbook()}>
+    <div class="stack">
+      <h2>"Carried on elsewhere"</h2>
+      <p>
+        "Another tab has finished a day of this week, so it can't go on from here. The logbook has "
+        "the week as it now stands."
+      </p>
+      <div class="row">
+        <button class="primary" autofocus on.click={session.show_logbook()}>"Logbook"</button>
       </div>
     </div>
   </dialog.Dialog>

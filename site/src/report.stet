@@ -16,7 +16,11 @@ import ./wording
 // A week that's opened from the logbook gets no record stamp.
 pub view Report(entry: Entry, is_from_logbook: Bool) {
   <div class="report">
-    if archive.was_refused(entry.id) {
+    if archive.is_overtaken(entry) {
+      <p class="alert warning" role="status">
+        "Another tab has carried this week on. The logbook has it as it now stands."
+      </p>
+    } else if archive.was_refused(entry.id) {
       <p class="alert warning" role="alert">
         "This week wasn't saved, since the browser refused. It may be lost when you leave the page."
       </p>

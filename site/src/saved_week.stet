@@ -59,6 +59,21 @@ pub fn SavedWeek.read(self, id: Str) -> Entry? {
   entry
 }
 
+// Whether saving this in the other's place would leave every saved day as it is. One that can't be
+// read has no days to keep.
+pub fn SavedWeek.may_replace(self, other: SavedWeek) -> Bool {
+  claim result
+    == (other.read("") is none
+      or ((every at, day in other.days { @days.get(at) == day })
+        and every at, group in other.groups { @groups.get(at) == group }))
+
+  (begins_with(@days, other.days) and begins_with(@groups, other.groups)) or other.read("") is none
+}
+
+fn begins_with<T: Equal>(items: [T], first: [T]) -> Bool {
+  first.size <= items.size and items[..first.size] == first
+}
+
 fn is_sound(entry: Entry) -> Bool {
   could_be_a_week(entry.days)
     and entry.groups.map(group => group.size) == entry.days.map(day => day.group_size())

@@ -95,3 +95,12 @@ test "a week isn't read if any part of it is damaged" {
 
   expect week.read("week") is none
 }
+
+test "a week may only replace one whose days and travelers it keeps, or one that can't be read" {
+  (monday, tuesday) = (SavedWeek(entry_of([0])), SavedWeek(entry_of([0, 0])))
+  expect tuesday.may_replace(monday) and tuesday.may_replace(tuesday)
+  expect not monday.may_replace(tuesday)
+  expect not SavedWeek(entry_of([0, 1, 0])).may_replace(tuesday)
+  expect not SavedWeek { ..tuesday, groups: entry_of([0, 0], seed: 2).groups }.may_replace(monday)
+  expect monday.may_replace(SavedWeek { ..tuesday, groups: [] })
+}

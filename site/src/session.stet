@@ -33,6 +33,7 @@ pub live is_repeat = @current.is_repeat
 pub live scene = @current.scene()
 pub live answer: Answer? = if @scene is :outcome(given) and not @is_evening { given } else { none }
 pub live group = group_for(@week.seed, @week.weekday(), @week.today.group_size())
+pub live is_overtaken = archive.is_overtaken(week_so_far())
 
 pub fn week_so_far() -> Entry { @entry_at_start.brought_up_to(@week) }
 
@@ -87,6 +88,13 @@ task ask_before_leaving {
   run while @screen == :playing
 
   await router.ask_before_leaving("Leave, and end this week?")
+}
+
+// Nothing more that's played here could be saved.
+task stop_when_overtaken {
+  run while @screen == :playing and @is_overtaken
+
+  @current.pause()
 }
 
 task pause_when_away {
