@@ -1,5 +1,6 @@
 // The weeks that are kept in the browser. Each has a key of its own. Several tabs may be playing
 // one week, so a save there may only add days.
+import json
 import storage
 import ./entry { Entry }
 import ./saved_week { SavedWeek }
@@ -10,6 +11,8 @@ live saved = storage.records<SavedWeek>("weeks")
 // get there, and a reload in that moment would lose it, but a slot is written at once.
 live unwritten =
   storage.slot("unwritten weeks", Map<Text, SavedWeek>(), area: :session, shows_notice: false)
+
+live other_tabs = storage.watch("weeks/", on.outside_change: give_way())
 
 pub live weeks = @saved.all
 pub live is_loading = @saved.is_loading
@@ -49,6 +52,22 @@ task finish_saving {
     await until @saved.is_saved and not @unwritten.value.is_empty()
     @unwritten.set(Map())
   }
+}
+
+// A week that the browser refused hides the one on disk, and the next save would write it there. So
+// it gives way to any days that another tab has saved meanwhile.
+action give_way() {
+  restart if running
+
+  for id in @unwritten.value.keys() {
+    theirs = await read_from_disk(id) else continue
+    if @unwritten.value.get(id) is some(ours) and not ours.may_replace(theirs) { write(id, theirs) }
+  }
+}
+
+fn read_from_disk(id: Str) -> SavedWeek? {
+  :found(file) = await Storage.get_file("weeks/{id}") else return none
+  json.try_decode<SavedWeek>(try await Files.read_text(file))
 }
 
 pub fn was_refused(id: Str) -> Bool { @has_failed and @unwritten.value.has(id) }

@@ -101,3 +101,23 @@ test "a save that a reload overtook only goes through if it keeps the days that 
   tab.reload()
   expect saved_rows() == [row]
 }
+
+test "a day that the browser refused is given up once another tab has saved its own" {
+  var first = new_player()
+  tab = first.tab
+  first.play_day(all_day(:right, 3))
+  first.leave_evening()
+  tab.set_storage_full(true)
+  first.play_day(with_slips(2, 4))
+  tab.set_storage_full(false)
+  var second = join_in()
+  expect second.heading() == "Tuesday's departures"
+  second.play_day(all_day(:right, 4))
+  expect tab.is_visible(overtaken)
+
+  // This save takes along whatever was refused before.
+  for label in ["Logbook", "Play a week", "2", "Start the week"] { tab.click(label) }
+  first.play_day(all_day(:right, 2))
+  expect saved_rows()
+    == ["Sprint, 1 day, at least 2 flights, 4 of 4", "Sprint, 2 days, at least 4 flights, 11 of 11"]
+}
