@@ -137,10 +137,8 @@ pub fn could_be_a_week(days: [Day]) -> Bool {
 pub proof fn carries_on_as_if_never_left(week: Week, seed: Int) {
   spec days = week.finished_days()
   spec size = if week.today.is_over() { week.tomorrows_size() } else { week.today.group_size() }
-  claim if 1 <= days.size < 5 {
-    Week.carry_on(days, seed) is some(again)
-      and again.finished_days() == days
-      and again.today.group_size() == size
+  claim if 1 <= days.size < 5 and Week.carry_on(days, seed) returns carried {
+    carried is some(again) and again.finished_days() == days and again.today.group_size() == size
   }
 }
 
