@@ -44,6 +44,13 @@ def reload_at_last_answer(tab):
         pass
     tab.click("Logbook")
     tab.wait_until(f"/^1, . of 4$/.test({TOTALS})")
+    tab.click("Carry on")
+    tab.wait_until(f"""({HEADING}) == "Tuesday's departures" """)
+
+    # The rest starts from the first screen, where the browser doesn't ask before leaving.
+    tab.read("document.querySelector('[aria-label=Pause]').click()")
+    tab.click("End the week")
+    tab.click("Play another week")
 
 
 def longest_day(size, wrong):
@@ -89,8 +96,10 @@ def check(tab, address):
     reload_at_last_answer(tab)
 
     # The first has the most announcements that a week can have, and the second the most mistakes.
+    # The third is the largest that can be carried on.
     random.seed(1)
-    for sizes, wrong, right, asked in [([8] * 5, 1, 45, 50), ([8, 7, 6, 5, 4], 10, 0, 40)]:
+    kinds = [([8] * 5, 1, 45, 50), ([8, 7, 6, 5, 4], 10, 0, 40), ([8] * 4, 1, 36, 40)]
+    for sizes, wrong, right, asked in kinds:
         weeks = [week(sizes, wrong) for _ in range(WEEKS)]
         totals = f"{WEEKS}, {right * WEEKS} of {asked * WEEKS}"
 
@@ -98,6 +107,11 @@ def check(tab, address):
         seconds = min(time_opening(tab, address, weeks, totals) for _ in range(3))
         print(f"{WEEKS} weeks with groups of {sizes} opened in {seconds:.2f} s")
         assert seconds < 2
+
+    started = time.monotonic()
+    tab.click("Carry on")
+    tab.wait_until(f"""({HEADING}) == "Friday's departures" """)
+    print(f"One of them was carried on in {time.monotonic() - started:.2f} s")
 
 
 if __name__ == "__main__":
