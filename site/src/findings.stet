@@ -136,7 +136,7 @@ pub fn empty_gates_could_explain(days: [Day]) -> Bool {
   }
 
   // It never takes back a "Yes".
-  claim if result { diagnose(days) != :tripped_by(:outdated) }
+  claim if result and diagnose(days) returns found { found != :tripped_by(:outdated) }
 
   mistake_count(days) >= fewest_telling_mistakes
     and beats_guessing(days, :outdated, :wrong_gates)
