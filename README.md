@@ -42,7 +42,7 @@ Each listed week with fewer than five days has a "Carry on" button. It opens the
 
 From there it's a week like any other. Its days are saved under the same date, and its report covers all of them. The stamp compares the week's number with your record as it stood when you carried on, or as in any week, with a better one that another tab has set since.
 
-Two tabs can have the same week open, but a saved day never changes, so the first to finish a day keeps it. The other tab then stops, says why, and offers the logbook, where the week can be carried on from its latest day.
+Two tabs can have the same week open, but a saved day never changes, so the first to finish a day keeps it. The other tab then stops, says why, and offers the logbook, where the week can be carried on from its latest day. A day that the browser refused to save gives way in the same manner, and a report whose week has since moved on says so.
 
 ## Where the brief was silent
 
@@ -62,7 +62,7 @@ Two tabs can have the same week open, but a saved day never changes, so the firs
 - A day takes a few milliseconds to reach the disk. A reload in that time doesn't lose it, but closing the tab or a crash could.
 - If the browser won't save, a notice at the foot of the window says so. On a phone it covers the B gates until it's dismissed.
 - A window that's covered but keeps the focus doesn't pause, so announcements go by behind it.
-- Two tabs that save at the same instant may lose a record.
+- Two tabs that save at the same instant may lose a record. If they're finishing the same day of one week, the later save replaces the other, since a tab takes a moment to hear of a save.
 
 ## The rules, and how they're checked
 
@@ -72,20 +72,22 @@ These hold for every week that could be played. They don't say that the code nev
 
 - **Each flight has exactly one current gate, and no two share one** (board.stet).
 - **Every answer follows from the announcements.** After the opening board, only an announcement changes a gate, and just as it says. A takeover comes straight after the announcement that emptied its gate, never after a question (script.stet). A day skips nothing. Each question that it has passed has exactly one answer, which is judged by the gates as they then stood and never changes (day.stet).
-- **No announcement goes by unshown** (game.stet). A week stands still while it's paused or another screen is up, unless a new week replaces it. No click or key moves past an announcement. It ends when the pace's whole time has passed without a pause, and after a pause it's marked as a repeat. Once the tab is hidden, the window loses the focus or the browser is about to ask whether to leave, no time that passes moves the week on until the player's next move. The page starts an announcement's time only after the browser has given it a frame (session.stet), and nothing else can tell the game that time has passed (app.stet).
-- **Each of the player's moves comes only from its own control** (app.stet): starting a week, dismissing the opening board, choosing a gate, going on to the next day and resuming. Only resuming or a new week ends a pause (game.stet).
+- **No announcement goes by unshown** (game.stet). A week stands still while it's paused or another screen is up, unless you start or carry on one in its place. No click or key moves past an announcement. It ends when the pace's whole time has passed without a pause, and after a pause it's marked as a repeat. Once the tab is hidden, the window loses the focus or the browser is about to ask whether to leave, no time that passes moves the week on until the player's next move. The page starts an announcement's time only after the browser has given it a frame (session.stet), and nothing else can tell the game that time has passed (app.stet).
+- **Each of the player's moves comes only from its own control** (app.stet): starting a week, carrying one on, dismissing the opening board, choosing a gate, going on to the next day and resuming. Only resuming, or starting or carrying on a week, ends a pause (game.stet).
 - **A question is only about a flight whose previous gate is nobody's current gate** (script.stet).
 - **Every flight that's counted for you was asked about that day, and you never sent its traveler to a wrong gate.** A kept day counts for all such flights (day.stet), which is the whole group, or one fewer after a slip (week.stet). The number that you can keep current is the largest of those counts (findings.stet).
 - Each answer gets the verdict that's defined above, so at a question, the previous gate always counts as outdated (verdict.stet).
 - A day counts as kept just when all its questions have been answered, and at most one with a wrong gate (day.stet). It has two more questions than travelers, and ends on one. Every traveler asks, and none twice running (planner.stet, week.stet).
 - Monday's group has the size that was asked for. Each later one is one larger after a kept day and otherwise one smaller, from 2 to 8. The next day can begin just when today is over and isn't the fifth, and earlier days never change (week.stet).
-- The three kinds of mistake add up to the answers with a wrong gate. A habit is only named after three or more wrong answers, and is never a kind of mistake that you didn't make (findings.stet).
+- **A week that's carried on keeps its pace, and its groups grow and shrink as if you'd never left.** It opens at the departures of the day after its finished ones, with no answers, and with the size of group that this day would have had (game.stet, week.stet). What's made ready to save keeps the week's date, pace and earlier travelers (entry.stet). That the button passes on its own row's week, and that later days are saved under it, is only tested.
+- **No week has more than five days,** whether it's being played, carried on or read back. A week can be carried on just when it has one to four finished days that keep the rules (week.stet, game.stet, saved_week.stet).
+- The three kinds of mistake add up to the answers with a wrong gate. A habit is only named after three or more wrong answers, and is never a kind of mistake that you didn't make. The sentence about the empty gates never comes with fewer wrong answers, with no outdated gate, or with a "Yes" (findings.stet).
 - A kept day raises the record for its own pace to the number that it counts for, if that's larger. No other day changes a record, and none goes down (record_book.stet).
-- **A saved day never changes.** What's written down for a day is just its opening gates, its announcements and questions, and the gates that you chose. Reading that gives back the very same day, with the same boards and verdicts (saved_day.stet). Reading a week never draws a day or a group afresh, and keeps its date, pace and travelers (saved_week.stet). Only finished days go into it (entry.stet).
+- **A saved day never changes.** What's written down for a day is just its opening gates, its announcements and questions, and the gates that you chose. Reading that gives back the very same day, with the same boards and verdicts (saved_day.stet). Reading a week never draws a day or a group afresh, and keeps its date, pace and travelers (saved_week.stet). Only finished days go into it (entry.stet). The check on saving over a readable week passes just when all its days and travelers are kept (saved_week.stet). That saves go through that check is only tested.
 - A saved week is only read if it has one to five finished days that keep the rules above (saved_week.stet, week.stet). Any week's finished days pass that check.
 - **The findings count each finished day of the listed weeks exactly once, and nothing else** (listing.stet). Each saved week that can be read is listed once, newest first, and choosing a pace keeps just the weeks at that pace. The counts of right answers and of each kind of mistake are the sums of those weeks' own.
 - New gate, Swap and Takeover add up to all the questions, and to all the wrong answers, and each percent is the nearest whole one (causes.stet). Which of the three a question goes to is only tested.
-- No week is deleted until you've said yes to a question, and only an answer saves a week (app.stet). The exception is that a page which is reloaded in the middle of a save finishes it.
+- No week is deleted until you've said yes to a question, and only an answer saves a week (app.stet). The exceptions are that a page which is reloaded in the middle of a save finishes it, and that a tab whose save was refused writes another tab's days in its place.
 
 ### Where the proofs stop
 
@@ -103,11 +105,12 @@ The planner panics if the script refuses an announcement that it has proposed, o
 - That someone who tracks exactly 3 flights and guesses the rest, starting from 3, is told 3 in at least 70% of weeks, and 5 or more in under 5%.
 - That with a 10% chance of a slip for each traveler after the first, someone who slips to any empty gate alike is told "Yes" in under 5% of weeks, and of ten-week logbooks. Someone whose slips are the previous gate 30% of the time is told so in at least 80% of five-week logbooks.
 - The logbook's rows, chart and warnings, with two tabs, damaged weeks, a full disk and the keyboard. One test keeps a week as this version saves it, so that later ones have to show it alike.
+- Carrying on from the page: by click, keyboard and tap, from a week that the first logbook saved, with a fresh day each time and the settings left alone. So is that of two tabs with one week, the later never replaces the other's days, even after a reload or a refused save.
 - That 500 of the largest weeks open within two seconds of the page's load, and that a reload straight after a day's last answer keeps the day. test/logbook.py tries both in Chromium.
 - That a week can always be finished, whatever was pressed before.
 - That the browser asks before a week is left, and at no other time. test/stay.py reloads, goes Back and closes the tab in Chromium, and stays each time.
 - How long each pace is, and how long the opening board and a verdict stay.
-- The evening's sentence, the advice, the comparison with luck, when the report says "at least", and when it calls a week a record.
+- The evening's sentence, the advice, the comparison with luck, just when the empty gates are mentioned, when the report says "at least", and when it calls a week a record.
 - That nothing on the sign is cut off or covered, in windows from 320 to 2560 pixels wide and at least 280 high, at the browser's usual text size, and that nothing spills out of the report or the logbook.
 - The page. Its tests use a player that reads only the sign, and shares no code with the game. It gets a whole week right, and the report, chart and table are compared with what it heard and answered. It also gets a day right when every announcement and verdict is interrupted, by the pause button, the P key, a hidden tab, a lost focus or an attempt to leave. Other tests cover keys, records and small screens.
 
