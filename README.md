@@ -68,32 +68,48 @@ Two tabs can have the same week open, but a saved day never changes, so the firs
 
 ### Proved
 
-These hold for every week that could be played. They don't say that the code never panics.
+These hold for every week that could be played, with the gaps that the next section gives. They don't say that the code never panics.
+
+Gates and questions:
 
 - **Each flight has exactly one current gate, and no two share one** (board.stet).
-- **Every answer follows from the announcements.** After the opening board, only an announcement changes a gate, and just as it says. A takeover comes straight after the announcement that emptied its gate, never after a question (script.stet). A day skips nothing. Each question that it has passed has exactly one answer, which is judged by the gates as they then stood and never changes (day.stet).
-- **No announcement goes by unshown** (game.stet). A week stands still while it's paused or another screen is up, unless you start or carry on one in its place. No click or key moves past an announcement. It ends when the pace's whole time has passed without a pause, and after a pause it's marked as a repeat. Once the tab is hidden, the window loses the focus or the browser is about to ask whether to leave, no time that passes moves the week on until the player's next move. The page starts an announcement's time only after the browser has given it a frame (session.stet), and nothing else can tell the game that time has passed (app.stet).
-- **Each of the player's moves comes only from its own control** (app.stet): starting a week, carrying one on, dismissing the opening board, choosing a gate, going on to the next day and resuming. Only resuming, or starting or carrying on a week, ends a pause (game.stet).
-- **A question is only about a flight whose previous gate is nobody's current gate** (script.stet).
-- **Every flight that's counted for you was asked about that day, and you never sent its traveler to a wrong gate.** A kept day counts for all such flights (day.stet), which is the whole group, or one fewer after a slip (week.stet). The number that you can keep current is the largest of those counts (findings.stet).
-- Each answer gets the verdict that's defined above, so at a question, the previous gate always counts as outdated (verdict.stet).
-- A day counts as kept just when all its questions have been answered, and at most one with a wrong gate (day.stet). It has two more questions than travelers, and ends on one. Every traveler asks, and none twice running (planner.stet, week.stet).
-- Monday's group has the size that was asked for. Each later one is one larger after a kept day and otherwise one smaller, from 2 to 8. The next day can begin just when today is over and isn't the fifth, and earlier days never change (week.stet).
-- **A week that's carried on keeps its pace, and its groups grow and shrink as if you'd never left.** It opens at the departures of the day after its finished ones, with no answers, and with the size of group that this day would have had (game.stet, week.stet). What's made ready to save keeps the week's date, pace and earlier travelers (entry.stet). That the button passes on its own row's week, and that later days are saved under it, is only tested.
+- **Every answer follows from the announcements.** After the opening board, only an announcement changes a gate, and just as it says. A takeover comes straight after the announcement that emptied its gate (script.stet). Nothing in a day is skipped. Each question takes one answer, which is judged by the gates as they then stood and never changes (day.stet).
+- **A question is only about a flight whose previous gate is nobody's current gate** (script.stet). So that gate always counts as outdated, and every other answer is sorted as defined above too (verdict.stet).
+- A day has two more questions than travelers, and ends on one. Every traveler asks, and none twice running (planner.stet, week.stet).
+
+Time and controls:
+
+- **No announcement goes by unshown.** It ends only when the pace's whole time has passed without a pause, and no click or key skips it. After a pause it's marked as a repeat (game.stet). Its time starts once the browser is drawing the page (session.stet, app.stet).
+- **A week waits while you're away.** It stands still while it's paused or another screen is up, unless you start or carry on one in its place. If you hide the tab, leave the window or are asked whether to leave, it waits for your next move (game.stet, session.stet).
+- **Each of your moves comes only from its own control:** starting a week, carrying one on, dismissing the opening board, choosing a gate, going on to the next day and resuming (app.stet). Only resuming, or starting or carrying on a week, ends a pause (game.stet).
+
+Days and weeks:
+
+- A day is kept just when you've answered all its questions, with at most one wrong (day.stet).
+- Monday's group has the size that was asked for. Each later one is one larger after a kept day and otherwise one smaller, from 2 to 8. The next day can begin just when today is over and isn't Friday, and earlier days never change (week.stet).
+- **A week that's carried on keeps its pace, and its groups grow and shrink as if you'd never left.** It opens at the departures of its first unfinished day, with no answers (game.stet, week.stet). It keeps its date and its earlier travelers (entry.stet).
 - **No week has more than five days,** whether it's being played, carried on or read back. A week can be carried on just when it has one to four finished days that keep the rules (week.stet, game.stet, saved_week.stet).
-- The three kinds of mistake add up to the answers with a wrong gate. A habit is only named after three or more wrong answers, and is never a kind of mistake that you didn't make. The sentence about the empty gates never comes with fewer wrong answers, with no outdated gate, or with a "Yes" (findings.stet).
-- A kept day raises the record for its own pace to the number that it counts for, if that's larger. No other day changes a record, and none goes down (record_book.stet).
-- **A saved day never changes.** What's written down for a day is just its opening gates, its announcements and questions, and the gates that you chose. Reading that gives back the very same day, with the same boards and verdicts (saved_day.stet). Reading a week never draws a day or a group afresh, and keeps its date, pace and travelers (saved_week.stet). Only finished days go into it (entry.stet). The check on saving over a readable week passes just when all its days and travelers are kept (saved_week.stet). That saves go through that check is only tested.
-- A saved week is only read if it has one to five finished days that keep the rules above (saved_week.stet, week.stet). Any week's finished days pass that check.
-- **The findings count each finished day of the listed weeks exactly once, and nothing else** (listing.stet). Each saved week that can be read is listed once, newest first, and choosing a pace keeps just the weeks at that pace. The counts of right answers and of each kind of mistake are the sums of those weeks' own.
+
+The report and the findings:
+
+- **Every flight that's counted for you was asked about that day, and you never sent its traveler to a wrong gate.** A kept day counts for the whole group, or one fewer after a slip (day.stet, week.stet). The number that you can keep current is the largest of those counts (findings.stet).
+- A kept day raises the record at its pace to that day's count, if that's larger. No other day changes a record, and none goes down (record_book.stet).
+- The three kinds of mistake add up to your wrong answers. A habit is only named after three or more, and is never a kind that you didn't make. The sentence about the empty gates also needs three, one of them outdated, and never comes with a "Yes" (findings.stet). The comparison with luck, which decides whether either is said, is only tested.
+- **The findings count each finished day of the listed weeks exactly once, and nothing else.** Each saved week that can be read is listed once, newest first, and choosing a pace keeps just the weeks at that pace (listing.stet).
 - New gate, Swap and Takeover add up to all the questions, and to all the wrong answers, and each percent is the nearest whole one (causes.stet). Which of the three a question goes to is only tested.
-- No week is deleted until you've said yes to a question, and only an answer saves a week (app.stet). The exceptions are that a page which is reloaded in the middle of a save finishes it, and that a tab whose save was refused writes another tab's days in its place.
+
+Saved weeks:
+
+- **A saved day never changes.** What's proved is that it reads back as the very day that you played, with the same gates, verdicts and travelers, and nothing drawn afresh (saved_day.stet, saved_week.stet). That no later save replaces it is only tested.
+- Only finished days are saved (entry.stet). A saved week is only read if its days keep the rules above, and any week's finished days do (saved_week.stet, week.stet).
+- The logbook's two ways of deleting only run after you've confirmed, and only an answer starts a save (app.stet). A save that was refused or cut short may be finished later.
 
 ### Where the proofs stop
 
-- **At the screen.** No claim says what's drawn. That the sign shows the game's announcement, and that the report, the copied result and the logbook show the findings for the right days, is only tested. So is that each control waits for a click or a key, and passes on the gate that was chosen.
-- **At the browser.** It's trusted to report a hidden tab, a lost focus or an attempt to leave, and to keep time. That the page keeps listening for those, starts a timer for each scene, and waits as long as it says (`let_pass`), is only tested. The claims in session.stet and app.stet also assume Stet's model of a page, which is experimental.
-- **At storage.** That a record is saved, with the week's own pace, and read back is only tested. Records that can't be read count as none. These are only tested too: that a week is saved at each day's last answer, under a key of its own, that its JSON reads back, that the week which is deleted is the one that you chose, and the check on a saved week's travelers.
+- **At the screen.** No claim says what's drawn. That the sign shows the game's announcement, and that the report, the copied result and the logbook show the findings for the right days, is only tested. So is that each control waits for a click or a key, and passes on the gate, group size, pace or week that you chose.
+- **At the browser.** It's trusted to report a hidden tab, a lost focus or an attempt to leave, and to keep time. That the page keeps listening for those, and runs each timer for as long as it should, is only tested. The claims in session.stet and app.stet also assume Stet's model of a page, which is experimental.
+- **At storage.** No claim says what the browser ends up holding. It's only tested that each finished day is saved under its own week, that each record is saved under its own pace, that both can be loaded again, and that only the week you chose is deleted. So is the check on a saved week's travelers. Records that can't be read count as none.
+- **Between tabs.** A check before each save is proved to keep every day that this tab knows to be saved (saved_week.stet, archive.stet). That saves go through it, and that a tab hears of another's days, is only tested. After a failed read or a refused deletion, one tab can lose another's saved days without warning. REVIEWS.md has both cases.
 
 ### Checked as it runs
 
@@ -105,7 +121,8 @@ The planner panics if the script refuses an announcement that it has proposed, o
 - That someone who tracks exactly 3 flights and guesses the rest, starting from 3, is told 3 in at least 70% of weeks, and 5 or more in under 5%.
 - That with a 10% chance of a slip for each traveler after the first, someone who slips to any empty gate alike is told "Yes" in under 5% of weeks, and of ten-week logbooks. Someone whose slips are the previous gate 30% of the time is told so in at least 80% of five-week logbooks.
 - The logbook's rows, chart and warnings, with two tabs, damaged weeks, a full disk and the keyboard. One test keeps a week as this version saves it, so that later ones have to show it alike.
-- Carrying on from the page: by click, keyboard and tap, from a week that the first logbook saved, with a fresh day each time and the settings left alone. So is that of two tabs with one week, the later never replaces the other's days, even after a reload or a refused save.
+- Carrying on from the page: by click, keyboard and tap, from a week that the first logbook saved, with a fresh day each time and the settings left alone.
+- That when two tabs have one week, the slower doesn't replace the other's days, even after a reload or a refused save.
 - That 500 of the largest weeks open within two seconds of the page's load, and that a reload straight after a day's last answer keeps the day. test/logbook.py tries both in Chromium.
 - That a week can always be finished, whatever was pressed before.
 - That the browser asks before a week is left, and at no other time. test/stay.py reloads, goes Back and closes the tab in Chromium, and stays each time.
