@@ -5,10 +5,14 @@ import threading, time
 HEADING = "document.querySelector('.sign h2')?.textContent ?? ''"
 
 
-class Tab:
+class Browser:
     """Drives Chromium by its DevTools protocol, which it reads from file 3 and writes to file 4."""
 
     def __init__(self, chromium, profile):
+        self.chromium, self.profile = chromium, profile
+        self.start()
+
+    def start(self):
         (their_in, self.commands), (self.replies, their_out) = os.pipe(), os.pipe()
 
         def connect_pipes():
@@ -17,14 +21,35 @@ class Tab:
             os.dup2(ends[1], 4)
 
         self.process = subprocess.Popen(
-            [chromium, "--headless", "--no-sandbox", "--remote-debugging-pipe",
-             "--disable-background-networking", f"--user-data-dir={profile}"],
+            [self.chromium, "--headless", "--no-sandbox", "--remote-debugging-pipe",
+             "--disable-background-networking", f"--user-data-dir={self.profile}"],
             preexec_fn=connect_pipes, close_fds=False, start_new_session=True,
             stderr=subprocess.DEVNULL)
         os.close(their_in)
         os.close(their_out)
-        self.unread, self.last_id, self.session, self.prompts = b"", 0, {}, []
-        target = self.call("Target.createTarget", url="about:blank")
+        self.unread, self.last_id = b"", 0
+
+    def kill(self):
+        os.killpg(self.process.pid, signal.SIGKILL)
+        self.process.wait()
+
+    def send(self, **command):
+        self.last_id += 1
+        os.write(self.commands, json.dumps({"id": self.last_id, **command}).encode() + b"\0")
+
+    def receive(self):
+        while b"\0" not in self.unread:
+            self.unread += os.read(self.replies, 65536) or sys.exit("Chromium has gone")
+        text, self.unread = self.unread.split(b"\0", 1)
+        return json.loads(text)
+
+
+class Tab:
+    """Each has a window of its own, so that none is hidden."""
+
+    def __init__(self, browser):
+        self.browser, self.session, self.prompts = browser, {}, []
+        target = self.call("Target.createTarget", url="about:blank", newWindow=True)
         self.session = self.call("Target.attachToTarget", flatten=True, **target)
         self.call("Page.enable")
 
@@ -32,29 +57,24 @@ class Tab:
         self.call("Emulation.setFocusEmulationEnabled", enabled=True)
 
     def send(self, method, **params):
-        self.last_id += 1
-        command = {"id": self.last_id, "method": method, "params": params, **self.session}
-        os.write(self.commands, json.dumps(command).encode() + b"\0")
+        self.browser.send(method=method, params=params, **self.session)
 
     def receive(self):
-        while b"\0" not in self.unread:
-            self.unread += os.read(self.replies, 65536) or sys.exit("Chromium has gone")
-        text, self.unread = self.unread.split(b"\0", 1)
-        message = json.loads(text)
+        message = self.browser.receive()
         if message.get("method") == "Page.javascriptDialogOpening":
             self.prompts.append(message["params"]["type"])
         return message
 
     def call(self, method, **params):
         self.send(method, **params)
-        while (message := self.receive()).get("id") != self.last_id:
+        while (message := self.receive()).get("id") != self.browser.last_id:
             pass
         return message["result"]
 
     def read(self, expression):
         # A page may only ask once the person has used it.
         reply = self.call("Runtime.evaluate", expression=expression, userGesture=True,
-                          awaitPromise=True)
+                          awaitPromise=True, returnByValue=True)
         return reply["result"].get("value")
 
     def wait_until(self, condition):
@@ -90,8 +110,8 @@ class QuietHandler(http.server.SimpleHTTPRequestHandler):
         pass
 
 
-def run(check):
-    """Serves the built site, and calls `check` with a tab and the site's address."""
+def run(*checks):
+    """Serves the built site, and calls each check with a fresh browser's tab and the address."""
     chromium = os.environ.get("CHROME_PATH") or shutil.which("chromium")
     if not chromium:
         with open(os.environ["SKIP_FILE"], "w") as reason:
@@ -99,14 +119,14 @@ def run(check):
         return
 
     signal.signal(signal.SIGALRM, lambda *_: sys.exit("timed out"))
-    signal.alarm(120)
     handler = functools.partial(QuietHandler, directory=os.environ["SITE"])
     server = http.server.ThreadingHTTPServer(("127.0.0.1", 0), handler)
-    with tempfile.TemporaryDirectory(ignore_cleanup_errors=True) as profile:
-        tab = Tab(chromium, profile)
-        try:
-            threading.Thread(target=server.serve_forever, daemon=True).start()
-            check(tab, f"http://127.0.0.1:{server.server_port}/")
-        finally:
-            os.killpg(tab.process.pid, signal.SIGKILL)
-            tab.process.wait()
+    threading.Thread(target=server.serve_forever, daemon=True).start()
+    for check in checks:
+        signal.alarm(120)
+        with tempfile.TemporaryDirectory(ignore_cleanup_errors=True) as profile:
+            browser = Browser(chromium, profile)
+            try:
+                check(Tab(browser), f"http://127.0.0.1:{server.server_port}/")
+            finally:
+                browser.kill()

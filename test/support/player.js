@@ -1,0 +1,68 @@
+// Runs before the page's own script, for player.py.
+
+// The page's timers are a thousand times quicker, and its date is `days` after 1 January 2027.
+const realTimeout = setTimeout, realNow = Date.now, loadedAt = realNow()
+var days = 0
+window.setTimeout = (code, ms = 0, ...rest) => realTimeout(code, ms / 1000, ...rest)
+window.requestAnimationFrame = code => realTimeout(() => code(performance.now()))
+window.cancelAnimationFrame = clearTimeout
+Date.now = () => Date.UTC(2027, 0, 1 + days, 12) + realNow() - loadedAt
+
+// The browser refuses each transaction that does one of `faults`. A full disk refuses only writes.
+var faults = []
+const realGetAll = IDBObjectStore.prototype.getAll
+for (const [name, kind] of [['get', 'read'], ['getAll', 'read'], ['put', 'write'], ['delete', 'delete']]) {
+  const real = IDBObjectStore.prototype[name]
+  IDBObjectStore.prototype[name] = function (...given) {
+    if (faults.includes(kind)) queueMicrotask(() => { try { this.transaction.abort() } catch {} })
+    return real.apply(this, given)
+  }
+}
+
+// The weeks that the browser really has, in the one database that the page has made.
+async function weeksOnDisk() {
+  const result = request => new Promise(done => request.onsuccess = () => done(request.result))
+  const database = await result(indexedDB.open((await indexedDB.databases())[0].name))
+  const files = await result(realGetAll.call(database.transaction('files').objectStore('files')))
+  database.close()
+  const weeks = files.filter(file => file.key.startsWith('weeks/'))
+  return Promise.all(weeks.map(file => new Response(file.body).json()))
+}
+
+const texts = selector => [...document.querySelectorAll(selector)].map(each => each.textContent)
+
+// Plays from the departures by the sign alone, and gets the first few questions wrong. It gives
+// false if the game stops it before the evening.
+const playDay = wrong => new Promise(done => {
+  const gates = {}, previous = {}
+  let last = '', answered = 0
+  const move = (city, gate) => [previous[city], gates[city]] = [gates[city], gate]
+  const finish = isOver => { watcher.disconnect(); done(isOver) }
+
+  function look() {
+    const [heading] = texts('.sign h2'), [sentence = ''] = texts('.sign .sentence')
+    const words = sentence.replace(/[.?”]/g, '').split(' '), [city, verb] = words
+    const scene = heading.split(' ', 2).join(' ')
+    if (texts('dialog h2').includes('Carried on elsewhere')) return finish(false)
+    if (heading.endsWith(' is over')) return finish(true)
+    if (texts('dialog h2').includes('Paused')) return document.querySelector('dialog .primary').click()
+    if (heading.endsWith('departures')) {
+      for (const line of texts('.departures .sr-only')) gates[line.split(' ')[0]] = line.slice(-3, -1)
+      return document.querySelector('.sign button').click()
+    }
+
+    if (scene == last) return
+    last = scene
+    if (verb == 'now') move(city, words[5])
+    if (verb == 'and') { move(city, gates[words[2]]); move(words[2], previous[city]) }
+    if (verb == 'takes') move(city, previous[words[5]])
+    if (verb == 'asks,') {
+      const gate = (answered++ < wrong ? previous : gates)[words[5]]
+      document.querySelector(`[aria-label="Gate ${gate}"]`).click()
+    }
+  }
+
+  const watcher = new MutationObserver(look)
+  watcher.observe(document.body, {subtree: true, childList: true, characterData: true, attributes: true})
+  look()
+})
