@@ -121,3 +121,44 @@ test "a day that the browser refused is given up once another tab has saved its 
   expect saved_rows()
     == ["Sprint, 1 day, at least 2 flights, 4 of 4", "Sprint, 2 days, at least 4 flights, 11 of 11"]
 }
+
+// A saved Monday of 2 at Brisk, and then one at Sprint that a full disk refuses. It ends in the
+// logbook, with the disk still full.
+fn after_refused_monday() -> Player {
+  var player = after_monday(2, pace: "Brisk")
+  tab = player.tab
+  for label in ["Play another week", "Sprint"] { tab.click(label) }
+  tab.set_storage_full(true)
+  tab.click("Start the week")
+  player.play_day(all_day(:right, 2))
+  player.end_week()
+  tab.click("Logbook")
+  player
+}
+
+test "a week is deleted at once on a full disk, even after a day was refused" {
+  var player = after_refused_monday()
+  tab = player.tab
+  delete_row(tab, 2)
+  other = open_tab("/")
+  other.click("Logbook")
+  expect rows(other) == [] and rows(tab) == ["Sprint, 1 day, at least 2 flights, 4 of 4"]
+
+  tab.set_storage_full(false)
+  tab.click(css(".carry-on"))
+  player.play_day(all_day(:right, 3))
+  player.end_week()
+  tab.click("Logbook")
+  expect rows(tab) == ["Sprint, 2 days, at least 3 flights, 9 of 9"] and rows(other) == rows(tab)
+  for label in ["Play a week", "Brisk"] { other.click(label) }
+  expect other.texts(css(".record")) == ["Your record at this pace: 2 flights"]
+}
+
+test "all weeks are deleted at once on a full disk, and a refused one goes with them" {
+  tab = after_refused_monday().tab
+  logbook.delete_all(tab)
+  expect rows(tab) == [] and warnings(tab) == [] and saved_rows() == []
+  tab.set_storage_full(false)
+  tab.reload()
+  expect saved_rows() == []
+}

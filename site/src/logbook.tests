@@ -289,7 +289,7 @@ pub fn delete_row(tab: BrowserTab, number: Int, answer: Str = "Delete") {
   tab.click(css("dialog button", text: answer))
 }
 
-fn delete_all(tab: BrowserTab, answer: Str = "Delete all") {
+pub fn delete_all(tab: BrowserTab, answer: Str = "Delete all") {
   tab.click("Delete all weeks")
   tab.click(answer)
 }
