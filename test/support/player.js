@@ -19,11 +19,30 @@ for (const [name, kind] of [['get', 'read'], ['getAll', 'read'], ['put', 'write'
   }
 }
 
+// Waits until the page has left its storage alone for a moment.
+const realTransaction = IDBDatabase.prototype.transaction
+var underWay = 0, lastBusy = 0
+IDBDatabase.prototype.transaction = function (...given) {
+  const transaction = realTransaction.apply(this, given)
+  underWay++
+  for (const end of ['complete', 'abort']) {
+    transaction.addEventListener(end, () => { underWay--; lastBusy = performance.now() })
+  }
+
+  return transaction
+}
+
+async function settle() {
+  do await new Promise(done => realTimeout(done, 10))
+  while (underWay > 0 || performance.now() - lastBusy < 50)
+}
+
 // The weeks that the browser really has, in the one database that the page has made.
 async function weeksOnDisk() {
   const result = request => new Promise(done => request.onsuccess = () => done(request.result))
   const database = await result(indexedDB.open((await indexedDB.databases())[0].name))
-  const files = await result(realGetAll.call(database.transaction('files').objectStore('files')))
+  const store = realTransaction.call(database, 'files').objectStore('files')
+  const files = await result(realGetAll.call(store))
   database.close()
   const weeks = files.filter(file => file.key.startsWith('weeks/'))
   return Promise.all(weeks.map(file => new Response(file.body).json()))

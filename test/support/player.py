@@ -29,6 +29,9 @@ class Player(Tab):
         """Each is "read", "write" or "delete". With none, the storage works again."""
         self.read(f"faults = {json.dumps(faults)}")
 
+    def settle(self):
+        self.read("settle()")
+
     def press(self, selector):
         self.wait_until(f"document.querySelector('{selector}') != null")
         self.read(f"document.querySelector('{selector}').click()")
