@@ -32,9 +32,9 @@ The logbook opens from the first screen and from any report, always at all paces
 - "Do old answers trip you?", as if all those days were one week, with no advice.
 - The questions and wrong answers for each kind of announcement, by the one that last moved the flight. A swap moves both flights, and a takeover only the one that takes. Half a percent rounds up.
 
-You can delete one week, or all weeks at every pace, after confirming. Records and settings stay. A deleted week that another tab is still playing comes back whole with its next finished day.
+You can delete one week, or all weeks at every pace, after confirming. Records and settings stay. A deletion happens then or never, and works on a full disk. If the browser refuses it, the week stays listed, and the logbook says that it wasn't deleted. A deleted week that another tab is still playing comes back whole with its next finished day.
 
-A saved week that can't be read, or that breaks a rule of the game, is left out of everything. The logbook says how many there are, at any pace, and only deleting all weeks removes them. If the browser won't save, you can still play, and the page says so. Such a week stays in that tab's logbook while the page is open, and the next save tries it again.
+A saved week that can't be read, or that breaks a rule of the game, is left out of everything. The logbook says how many there are, at any pace, and only deleting all weeks removes them. If the browser won't save, you can still play, and the page says so. Such a week stays in that tab's logbook while the page is open, and the next save or deletion tries it again.
 
 ## Carrying on a week
 
@@ -58,6 +58,7 @@ Two tabs can have the same week open, but a saved day never changes, so the firs
 ## Limits
 
 - If you agree to leave during a week, its finished days stay in the logbook, but the day that you were in is lost. That's also so if the browser crashes, or doesn't ask, as a phone's may not.
+- Deleting all weeks takes them one by one, about half a second for 500. If you leave in that time the rest stay, and so does a week that another tab adds a day to.
 - The logbook is only in this browser, and goes if the site's data is cleared.
 - A day takes a few milliseconds to reach the disk. A reload in that time doesn't lose it, but closing the tab or a crash could.
 - If the browser won't save, a notice at the foot of the window says so. On a phone it covers the B gates until it's dismissed.
@@ -109,7 +110,7 @@ Saved weeks:
 - **At the screen.** No claim says what's drawn. That the sign shows the game's announcement, and that the report, the copied result and the logbook show the findings for the right days, is only tested. So is that each control waits for a click or a key, and passes on the gate, group size, pace or week that you chose.
 - **At the browser.** It's trusted to report a hidden tab, a lost focus or an attempt to leave, and to keep time. That the page keeps listening for those, and runs each timer for as long as it should, is only tested. The claims in session.stet and app.stet also assume Stet's model of a page, which is experimental.
 - **At storage.** No claim says what the browser ends up holding. It's only tested that each finished day is saved under its own week, that each record is saved under its own pace, that both can be loaded again, and that only the week you chose is deleted. So is the check on a saved week's travelers. Records that can't be read count as none.
-- **Between tabs.** A check before each save is proved to keep every day that this tab knows to be saved (saved_week.stet, archive.stet). That saves go through it, and that a tab hears of another's days, is only tested. After a failed read or a refused deletion, one tab can lose another's saved days without warning. REVIEWS.md has both cases.
+- **Between tabs.** A check before each save is proved to keep every day that this tab knows to be saved (saved_week.stet, archive.stet). That saves go through it, and that a tab hears of another's days, is only tested. After a failed read, one tab can lose another's saved days without warning.
 
 ### Checked as it runs
 

@@ -97,3 +97,9 @@ main {
 .panel h2 { margin: 0; color: var(--yellow); font-size: 1.15rem; }
 .alert { margin: 0; padding-inline: clamp(0.75rem, 2.5vw, 1.5rem); border: 1px solid var(--yellow); border-radius: 1rem; font-size: 1rem; }
 .note { margin: 0; color: var(--soft); font-size: 0.875rem; }
+
+/* A refusal is at the foot of the window, as Stet's own notices are, and the page can be scrolled
+   clear of it. Its button says "Dismiss", so it needs no ×. */
+.toasts { --toasts-inset: auto 0 1rem; margin-inline: auto; }
+body:has(.toast) { padding-bottom: 6rem; }
+.toast [aria-label="Dismiss"] { display: none; }

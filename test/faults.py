@@ -23,7 +23,7 @@ def refused_deletion(row, tab, address):
     first.end_week()
     first.click("Logbook")
     first.delete(row)
-    first.expect_words("wasn't deleted" if row else "weren't deleted")
+    first.wait_until("document.activeElement.textContent.includes(`wasn't deleted`)")
     first.expect_rows(f"Sprint, {MONDAY}", f"Brisk, {MONDAY}")
 
     first.refuse()

@@ -1,4 +1,5 @@
 import widgets/dialog
+import widgets/toasts
 import ./archive
 import ./game { Game }
 import ./keys
@@ -25,6 +26,7 @@ claim never uses Game.resume except [play.PauseDialog]
 // No week is deleted until the player has confirmed it.
 claim before archive.delete(_) { dialog.confirm returned true }
 claim before archive.delete_all() { dialog.confirm returned true }
+claim never uses archive.erase except [archive.delete, archive.delete_all]
 
 // Only an answer saves a week, so opening a report never adds one.
 claim never uses archive.save except [session.direct_to]
@@ -33,6 +35,14 @@ task scroll_to_top {
   restart on session.screen, session.past_week is none
 
   Window.scroll("html", 0, 0)
+}
+
+// The notice stays until it's dismissed, or the week is saved after all.
+task tell_of_refusal {
+  run while archive.has_failed
+
+  text = "Your week wasn't saved, since the browser refused."
+  _ = await toasts.show_with_button(text, "Dismiss", kind: :error, duration: 0s)
 }
 
 view Page() {
@@ -45,4 +55,5 @@ view Page() {
       :logbook => <Logbook/>
     }
   </main>
+  <toasts.ToastList/>
 }

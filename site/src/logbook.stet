@@ -16,6 +16,10 @@ const what_stays = "This can't be undone. Your records and settings stay."
 
 pub view Logbook() {
   var pace: Pace? = none
+
+  // What to say about the last deletion, if it didn't happen.
+  var refusal: Text? = none
+
   live entries = read_weeks(archive.weeks)
   live listed = at_pace(@entries, @pace)
   live days = days_in(@listed)
@@ -25,8 +29,26 @@ pub view Logbook() {
 
     detail = "It began {locale.date_time(entry.began)}, at {entry.pace.label}. {what_stays}"
     if await dialog.confirm("Delete this week?", detail, accept: "Delete", is_destructive: true) {
-      archive.delete(entry.id)
-      Window.focus(if @listed.is_empty() { "logbook" } else { "weeks" })
+      @refusal = none
+      if await archive.delete(entry.id) {
+        Window.focus(if @listed.is_empty() { "logbook" } else { "weeks" })
+      } else {
+        @refusal = "That week wasn't deleted. You can try again."
+      }
+    }
+  }
+
+  action ask_to_delete_all() {
+    skip if running
+
+    question = "Delete all weeks, at every pace?"
+    if await dialog.confirm(question, what_stays, accept: "Delete all", is_destructive: true) {
+      @refusal = none
+      if await archive.delete_all() {
+        Window.focus("logbook")
+      } else {
+        @refusal = "Your logbook wasn't deleted, or not all of it. You can try again."
+      }
     }
   }
 
@@ -59,6 +81,9 @@ pub view Logbook() {
       <Causes days={@days}/>
       <WeekList key={@pace?.name else "all"} entries={@listed} on.delete={ask_to_delete(value)}/>
     }
+    if @refusal is some(text) {
+      <p class="alert warning" role="alert" tabindex="-1" autofocus>{text}</p>
+    }
     if archive.week_count > 0 {
       <button class="ghost danger delete-all" on.click={ask_to_delete_all()}>
         <Icon name={icons.trash_2}/>"Delete all weeks"
@@ -66,16 +91,6 @@ pub view Logbook() {
     }
     <dialog.ConfirmDialog/>
   </div>
-}
-
-action ask_to_delete_all() {
-  skip if running
-
-  question = "Delete all weeks, at every pace?"
-  if await dialog.confirm(question, what_stays, accept: "Delete all", is_destructive: true) {
-    archive.delete_all()
-    Window.focus("logbook")
-  }
 }
 
 fn why_empty(pace: Pace?) -> Text {
@@ -100,7 +115,7 @@ view Warnings(unread_count: Int) {
   }
   if archive.has_failed {
     <p class="alert warning" role="alert">
-      "The latest change to your logbook wasn't saved, and may be lost when you leave the page."
+      "A week wasn't saved, and may be lost when you leave the page."
     </p>
   }
 }

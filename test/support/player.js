@@ -1,9 +1,10 @@
 // Runs before the page's own script, for player.py.
 
-// The page's timers are a thousand times quicker, and its date is `days` after 1 January 2027.
+// The game's timers are a thousand times quicker, but not the longer ones, by which the page gives
+// up on its storage. Its date is `days` after 1 January 2027.
 const realTimeout = setTimeout, realNow = Date.now, loadedAt = realNow()
 var days = 0
-window.setTimeout = (code, ms = 0, ...rest) => realTimeout(code, ms / 1000, ...rest)
+window.setTimeout = (code, ms = 0, ...rest) => realTimeout(code, ms > 5000 ? ms : ms / 1000, ...rest)
 window.requestAnimationFrame = code => realTimeout(() => code(performance.now()))
 window.cancelAnimationFrame = clearTimeout
 Date.now = () => Date.UTC(2027, 0, 1 + days, 12) + realNow() - loadedAt
