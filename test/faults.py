@@ -1,6 +1,7 @@
 #!/usr/bin/env python3
 """Plays the built page in Chromium while its storage fails, in ways that a page test's can't."""
-import functools, sys
+import sys
+from functools import partial
 
 sys.dont_write_bytecode = True
 from support.chromium import run
@@ -17,6 +18,7 @@ def refused_deletion(row, tab, address):
     first.play_day()
     first.end_week()
     first.click("Play another week")
+    first.settle()
     first.refuse("write", "delete")
     first.start_week("Sprint")
     first.play_day()
@@ -43,5 +45,66 @@ def refused_deletion(row, tab, address):
             player.load()
 
 
+def expect_saved(tab, address, row):
+    player = Player(tab.browser, address)
+    player.click("Logbook")
+    player.expect_rows(row)
+
+
+def unheard_days(days, do_reads_recover, tab, address):
+    """The first tab's reads fail while the second carries its week on for so many days."""
+    first = Player(tab.browser, address)
+    first.start_week("Sprint")
+    first.play_day()
+    first.click("On to Tuesday")
+    first.settle()
+    first.refuse("read")
+    second = Player(tab.browser, address)
+    second.click("Logbook")
+    second.carry_on(1)
+    for _ in range(days):
+        second.play_day()
+    second.settle()
+    first.settle()
+    row = f"Sprint, {[TUESDAY, WEDNESDAY][days - 1]}"
+
+    if do_reads_recover:
+        first.refuse()
+    first.play_day(wrong=2)
+    first.settle()
+    expect_saved(tab, address, row)
+    if do_reads_recover:
+        first.expect_words("Carried on elsewhere")
+        first.click("Logbook")
+        first.expect_rows(row)
+    else:
+        first.expect_words("Your week wasn't saved")
+
+        # Nor is it saved once the reads work.
+        first.load()
+        first.click("Logbook")
+        first.expect_rows(row)
+        first.settle()
+        expect_saved(tab, address, row)
+
+
+def failed_reads_in_one_tab(tab, address):
+    player = Player(tab.browser, address)
+    player.start_week("Sprint")
+    player.play_day()
+    player.settle()
+    player.refuse("read")
+    assert player.play_day()
+    player.expect_words("Your week wasn't saved")
+    player.refuse()
+    assert player.play_day()
+    player.wait_until("!document.body.innerText.includes(`wasn't saved`)")
+    player.load()
+    player.click("Logbook")
+    player.expect_rows(f"Sprint, {WEDNESDAY}")
+
+
 if __name__ == "__main__":
-    run(*[functools.partial(refused_deletion, row) for row in [2, None]])
+    run(*[partial(refused_deletion, row) for row in [2, None]],
+        *[partial(unheard_days, days, recover) for days in [1, 2] for recover in [True, False]],
+        failed_reads_in_one_tab)
