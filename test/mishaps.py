@@ -11,7 +11,7 @@ from support.chromium import run
 from support.player import Player
 
 STEPS = 60
-FAULTS = [[], [], ["write"], ["delete"], ["write", "delete"]]
+FAULTS = [[], [], [], ["read"], ["read"], ["write"], ["delete"], ["read", "write", "delete"]]
 STOPPED = "texts('dialog h2').includes('Carried on elsewhere')"
 
 
@@ -78,6 +78,7 @@ def check(seed, tab, address):
         move = random.choice(["start", "carry on", "carry on", "play", "play", "delete", "reload"])
         story.append(f"tab {who}: {move}, refusing {faults}")
         player.refuse(*faults)
+        players[1 - who].refuse(*random.choice([[], ["read"]]))
         if move == "start":
             start_week(player, step)
         elif move == "carry on":

@@ -109,6 +109,11 @@ action write_unwritten() {
 
 // Returns false if it's still to be saved. A week that another tab has overtaken never will be.
 fn write(id: Str, week: SavedWeek) -> Bool {
+  // What the tab has heard may be out of date, so only the disk can say that no day would be lost.
+  claim before Storage.set_file(_, _) {
+    last read(id) returned some(found) and (found is not :week(other) or week.may_replace(other))
+  }
+
   if not may_save(week, stored(id)) { return true }
   file = Files.from_bytes("", "", json.encode(week))
   if not await Storage.set_file("weeks/{id}", file) { return false }
