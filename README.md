@@ -42,7 +42,7 @@ Each listed week with fewer than five days has a "Carry on" button. It opens the
 
 From there it's a week like any other. Its days are saved under the same date, and its report covers all of them. The stamp compares the week's number with your record as it stood when you carried on, or as in any week, with a better one that another tab has set since.
 
-Two tabs can have the same week open, but a saved day never changes, so the first to finish a day keeps it. The other tab then stops, says why, and offers the logbook, where the week can be carried on from its latest day. A day that the browser refused to save gives way in the same manner, and a report whose week has since moved on says so.
+Two tabs can have the same week open, but a saved day never changes, so the first to finish a day keeps it. The other tab then stops, says why, and offers the logbook, where the week can be carried on from its latest day. A tab reads the week from the disk before each save, so even one that missed the news stops when it finishes its day. If that read fails, the save counts as refused. A day that the browser refused to save gives way in the same manner, and a report whose week has since moved on says so.
 
 ## Where the brief was silent
 
@@ -63,7 +63,7 @@ Two tabs can have the same week open, but a saved day never changes, so the firs
 - A day takes a few milliseconds to reach the disk. A reload in that time doesn't lose it, but closing the tab or a crash could.
 - If the browser won't save, a notice at the foot of the window says so. On a phone it covers the B gates until it's dismissed.
 - A window that's covered but keeps the focus doesn't pause, so announcements go by behind it.
-- Two tabs that save at the same instant may lose a record. If they're finishing the same day of one week, the later save replaces the other, since a tab takes a moment to hear of a save.
+- Two tabs that save at the same instant may lose a record. If they're finishing the same day of one week, the later save replaces the other, since both have read the disk before either writes.
 
 ## The rules, and how they're checked
 
@@ -101,7 +101,7 @@ The report and the findings:
 
 Saved weeks:
 
-- **A saved day never changes.** What's proved is that it reads back as the very day that you played, with the same gates, verdicts and travelers, and nothing drawn afresh (saved_day.stet, saved_week.stet). That no later save replaces it is only tested.
+- **A saved day never changes.** What's proved is that it reads back as the very day that you played, with the same gates, verdicts and travelers, and nothing drawn afresh (saved_day.stet, saved_week.stet). A week is only written after a read of the disk has succeeded, and has shown that every day there would be kept (archive.stet). That nothing else writes a week is only tested.
 - Only finished days are saved (entry.stet). A saved week is only read if its days keep the rules above, and any week's finished days do (saved_week.stet, week.stet).
 - The logbook's two ways of deleting only run after you've confirmed, and only an answer starts a save (app.stet). A save that was refused or cut short may be finished later.
 
@@ -110,7 +110,7 @@ Saved weeks:
 - **At the screen.** No claim says what's drawn. That the sign shows the game's announcement, and that the report, the copied result and the logbook show the findings for the right days, is only tested. So is that each control waits for a click or a key, and passes on the gate, group size, pace or week that you chose.
 - **At the browser.** It's trusted to report a hidden tab, a lost focus or an attempt to leave, and to keep time. That the page keeps listening for those, and runs each timer for as long as it should, is only tested. The claims in session.stet and app.stet also assume Stet's model of a page, which is experimental.
 - **At storage.** No claim says what the browser ends up holding. It's only tested that each finished day is saved under its own week, that each record is saved under its own pace, that both can be loaded again, and that only the week you chose is deleted. So is the check on a saved week's travelers. Records that can't be read count as none.
-- **Between tabs.** A check before each save is proved to keep every day that this tab knows to be saved (saved_week.stet, archive.stet). That saves go through it, and that a tab hears of another's days, is only tested. After a failed read, one tab can lose another's saved days without warning.
+- **Between tabs.** Another tab could save between a save's read and its write. That a tab hears of another's days, and stops, is only tested.
 
 ### Checked as it runs
 

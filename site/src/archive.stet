@@ -33,12 +33,6 @@ pub live has_failed = @was_last_save_refused and not @unwritten.value.is_empty()
 // This counts those that can't be read too.
 pub live week_count = all_ids().size
 
-fn stored(id: Str) -> Stored {
-  if @touched.get(id) is some(known) { return known }
-  if @loaded.all.get(id) is some(week) { return :week(week) }
-  if @loaded.unreadable.has(id) { :damaged } else { :missing }
-}
-
 fn all_ids() -> Set<Text> {
   ids = @loaded.all.keys() + @loaded.unreadable + @touched.keys() + @unwritten.value.keys()
   Set.of(ids).filter(id => @touched.get(id) is not some(:missing) or @unwritten.value.has(id))
@@ -51,7 +45,8 @@ fn weeks_to_list() -> Map<Text, SavedWeek> {
   }
 
   for id, week in @unwritten.value {
-    if may_save(week, stored(id)) { listed[id] = week }
+    if listed.get(id) is some(saved) and not week.may_replace(saved) { continue }
+    listed[id] = week
   }
 
   listed
@@ -114,7 +109,9 @@ fn write(id: Str, week: SavedWeek) -> Bool {
     last read(id) returned some(found) and (found is not :week(other) or week.may_replace(other))
   }
 
-  if not may_save(week, stored(id)) { return true }
+  found = await read(id) else return false
+  @touched[id] = found
+  if not may_save(week, found) { return true }
   file = Files.from_bytes("", "", json.encode(week))
   if not await Storage.set_file("weeks/{id}", file) { return false }
   @touched[id] = :week(week)
