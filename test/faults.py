@@ -1,5 +1,5 @@
 #!/usr/bin/env python3
-"""Plays the built page in Chromium while its storage fails, in ways that a page test's can't."""
+"""Plays the built page in Chromium while it fails in ways that a page test's browser can't."""
 import sys
 from functools import partial
 
@@ -104,7 +104,27 @@ def failed_reads_in_one_tab(tab, address):
     player.expect_rows(f"Sprint, {WEDNESDAY}")
 
 
+def crash(is_deleted, tab, address):
+    """Chromium puts off writing a slot to disk for some seconds, so a prompt kill loses them all."""
+    player = Player(tab.browser, address)
+    player.start_week("Sprint")
+    player.play_day()
+    player.play_day()
+    if is_deleted:
+        player.end_week()
+        player.click("Logbook")
+        player.delete(1)
+        player.expect_words("There are no weeks yet")
+    player.settle()
+    tab.browser.kill()
+    tab.browser.start()
+    player = Player(tab.browser, address)
+    player.click("Sprint")
+    player.expect_words("Your record at this pace: 3 flights")
+
+
 if __name__ == "__main__":
     run(*[partial(refused_deletion, row) for row in [2, None]],
         *[partial(unheard_days, days, recover) for days in [1, 2] for recover in [True, False]],
-        failed_reads_in_one_tab)
+        failed_reads_in_one_tab,
+        *[partial(crash, is_deleted) for is_deleted in [False, True]])

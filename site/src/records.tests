@@ -1,5 +1,9 @@
-import test_tabs { BrowserTab, css, open_blank_tab }
-import ./player { all_day, new_player, with_slips }
+import json
+import test_tabs { BrowserTab, css, open_blank_tab, open_tab }
+import ./logbook { delete_all, delete_row, totals }
+import ./player { Player, all_day, new_player, with_slips }
+import ./saved_week { SavedWeek, entry_of }
+import ./week_list { carry_on }
 
 with test_tabs
 
@@ -118,4 +122,64 @@ test "saved settings that make no sense are ignored" {
   tab.store(:local, "records", "lots")
   tab.visit("/")
   expect tab.count(css(".lineup li")) == 3 and tab.count(css(".record")) == 0
+}
+
+// The first screen's records at Stroll, Brisk and Sprint, with 0 for none.
+fn records_shown(tab: BrowserTab) -> List<Int> {
+  var shown = List<Int>()
+  for pace in ["Stroll", "Brisk", "Sprint"] {
+    tab.click(pace)
+    shown.push(number_in(tab.texts(css(".record")).join("")))
+  }
+
+  shown
+}
+
+fn number_in(text: Str) -> Int { text.words().list().filter_map(word => word.to_int()).sum() }
+
+// Opens a browser that has these weeks, and only this text for its records.
+fn open_with(weeks: [SavedWeek], records: Str?) -> BrowserTab {
+  tab = open_tab("/")
+  for at, week in weeks { tab.store_file("weeks/{at}", json.encode(week)) }
+  tab.store(:local, "records", records, is_heard: false)
+  tab.reload()
+  tab
+}
+
+const sprint_of_2 = `[{"pace":"sprint","flights":2}]`
+
+// A flawless Monday of 2 and Tuesday of 3.
+fn week_of_3() -> SavedWeek { SavedWeek(entry_of([0, 0], size: 2, pace: :sprint)) }
+
+test "a record that a crash took is back, and the stamp goes by it" {
+  var player = Player { tab: open_with([week_of_3()], sprint_of_2) }
+  tab = player.tab
+  expect records_shown(tab) == [0, 0, 3]
+  carry_on(tab)
+  tab.click("Sound")
+  player.play_day(with_slips(3, 4))
+  player.end_week()
+  expect tab.texts(css("h1")) == ["You can keep 3 flights current"]
+  expect totals(tab)[0] == "12 of 15" and tab.texts(css(".stamp")) == ["Your record is 3"]
+}
+
+test "a record that only its week still had outlasts that week" {
+  tab = open_with([week_of_3()], sprint_of_2)
+  tab.click("Logbook")
+  if each(true, false) { delete_row(tab, 1) } else { delete_all(tab) }
+  tab.click("Play a week")
+  expect records_shown(tab) == [0, 0, 3]
+  tab.reload()
+  expect records_shown(tab) == [0, 0, 3] and tab.stored_file("weeks/0") is none
+}
+
+test "each readable week raises the record at its own pace, and none lowers one" {
+  (records, sprint) = each((sprint_of_2, 3), ("lots", 3), (sprint_of_2.replace("2", "6"), 6))
+  stroll = SavedWeek(entry_of([0], size: 7, pace: :stroll))
+  damaged = SavedWeek {
+    ..SavedWeek(entry_of([0], size: 8, pace: each(:brisk, :sprint))),
+    party: [],
+  }
+
+  expect records_shown(open_with([week_of_3(), stroll, damaged], records)) == [7, 0, sprint]
 }
