@@ -1,6 +1,7 @@
 import json
 import test_tabs { BrowserTab, css, open_blank_tab, open_tab }
-import ./logbook { delete_all, delete_row, totals }
+import ./logbook { delete_all, delete_row, rows, totals }
+import ./planner { GroupSize }
 import ./player { Player, all_day, new_player, with_slips }
 import ./saved_week { SavedWeek, entry_of }
 import ./week_list { carry_on }
@@ -182,4 +183,35 @@ test "each readable week raises the record at its own pace, and none lowers one"
   }
 
   expect records_shown(open_with([week_of_3(), stroll, damaged], records)) == [7, 0, sprint]
+}
+
+data Past { size: GroupSize, pace: Pace, slips: [u8; 2] }
+
+test "each record is the best that was saved or that the logbook has shown, whatever is deleted" (
+  played: [Past; 3],
+  saved_size: GroupSize,
+  saved_pace: Pace,
+  row: u8,
+) {
+  weeks = played.map(past => {
+    SavedWeek(entry_of(past.slips.map(wrong => Int(wrong) % 3), past.size, past.pace))
+  })
+
+  tab = open_with(weeks, json.encode([Record { pace: saved_pace, flights: saved_size }]))
+  shown = records_shown(tab)
+  tab.click("Logbook")
+  var best = List.filled_by(3, at => if Pace.all[at] == saved_pace { Int(saved_size) } else { 0 })
+  for line in rows(tab) {
+    [pace, _, number, _] = line.split(',').list() else never
+    at = Pace.all.find_where(each => each.label == pace) else never
+    best[at] = max(best[at], number_in(number))
+  }
+
+  expect shown == best
+  if row % 4 == 0 { delete_all(tab) } else { delete_row(tab, row % 4) }
+
+  // The slot is as a crash might leave it.
+  tab.store(:local, "records", none, is_heard: false)
+  tab.reload()
+  expect records_shown(tab) == best
 }
