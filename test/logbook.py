@@ -25,7 +25,8 @@ STORE = """async weeks => {
 }"""
 
 
-def reload_at_last_answer(tab):
+def reload_at_last_answer(tab, address):
+    tab.call("Page.navigate", url=address)
     for label in ["2", "Sprint", "Start the week", "Got them"]:
         tab.click(label)
     for number in range(1, 5):
@@ -46,11 +47,6 @@ def reload_at_last_answer(tab):
     tab.wait_until(f"/^1, . of 4$/.test({TOTALS})")
     tab.click("Carry on")
     tab.wait_until(f"""({HEADING}) == "Tuesday's departures" """)
-
-    # The rest starts from the first screen, where the browser doesn't ask before leaving.
-    tab.read("document.querySelector('[aria-label=Pause]').click()")
-    tab.click("End the week")
-    tab.click("Play another week")
 
 
 def longest_day(size, wrong):
@@ -91,9 +87,10 @@ def time_opening(tab, address, weeks, totals):
     return time.monotonic() - started
 
 
-def check(tab, address):
+def time_largest_logbooks(tab, address):
     tab.call("Page.navigate", url=address)
-    reload_at_last_answer(tab)
+    tab.click("Logbook")
+    tab.wait_until("document.body.innerText.includes('There are no weeks yet')")
 
     # The first has the most announcements that a week can have, and the second the most mistakes.
     # The third is the largest that can be carried on.
@@ -115,4 +112,5 @@ def check(tab, address):
 
 
 if __name__ == "__main__":
-    run(check)
+    run(reload_at_last_answer)
+    run(time_largest_logbooks, alone=True)

@@ -110,8 +110,11 @@ class QuietHandler(http.server.SimpleHTTPRequestHandler):
         pass
 
 
-def run(*checks):
-    """Serves the built site, and calls each check with a fresh browser's tab and the address."""
+def run(*checks, alone=False):
+    """Serves the built site, and calls each check with a fresh browser's tab and the address.
+
+    The scripts run side by side, so a check that's timed can ask to wait until it's alone.
+    """
     chromium = os.environ.get("CHROME_PATH") or shutil.which("chromium")
     if not chromium:
         with open(os.environ["SKIP_FILE"], "w") as reason:
@@ -123,10 +126,12 @@ def run(*checks):
     server = http.server.ThreadingHTTPServer(("127.0.0.1", 0), handler)
     threading.Thread(target=server.serve_forever, daemon=True).start()
     for check in checks:
-        signal.alarm(120)
-        with tempfile.TemporaryDirectory(ignore_cleanup_errors=True) as profile:
+        with open(__file__) as lock, tempfile.TemporaryDirectory(ignore_cleanup_errors=True) as profile:
+            fcntl.flock(lock, fcntl.LOCK_EX if alone else fcntl.LOCK_SH)
+            signal.alarm(120)
             browser = Browser(chromium, profile)
             try:
                 check(Tab(browser), f"http://127.0.0.1:{server.server_port}/")
             finally:
+                signal.alarm(0)
                 browser.kill()
