@@ -15,7 +15,7 @@ Learn the day's departures, and then watch the sign. Each announcement sends one
 
 A week has five days, and a day has two more questions than travelers. Everyone asks at least once, in an order that's drawn afresh each day. Anyone may ask again, but never twice running. If you get at most one answer wrong, you've kept that day's group current, and tomorrow's has one more traveler. Otherwise it has one fewer. Groups run from 2 to 8. The evening says how many flights you kept, or after a lost day, how many different travelers you sent wrong.
 
-A kept day counts for the travelers that you never sent to a wrong gate: the whole group, or one fewer after a slip. A lost day counts for nothing. The report, the copied result and your record all use the largest such count. It's "at least" that many, unless you lost a day with that many flights or more. A record that was saved under an earlier way of counting stands.
+A kept day counts for the travelers that you never sent to a wrong gate: the whole group, or one fewer after a slip. A lost day counts for nothing. The report, the copied result and your record all use the largest such count. It's "at least" that many, unless you lost a day with that many flights or more. A record that was saved under an earlier way of counting stands. Your record at a pace is never below the number of a week that the logbook lists at that pace, so one that was lost or damaged comes back from your weeks. It outlasts a crash, and the deletion of those weeks.
 
 The report also sorts your wrong answers, and replays each day as a chart. It suggests a slower or quicker pace only if there is one, a smaller group only if no finished day had 2, and a larger group only if none had 8. Day by day, a kept day with a slip reads "3 of 4 flights kept".
 
@@ -32,7 +32,7 @@ The logbook opens from the first screen and from any report, always at all paces
 - "Do old answers trip you?", as if all those days were one week, with no advice.
 - The questions and wrong answers for each kind of announcement, by the one that last moved the flight. A swap moves both flights, and a takeover only the one that takes. Half a percent rounds up.
 
-You can delete one week, or all weeks at every pace, after confirming. Records and settings stay. A deletion happens then or never, and works on a full disk. If the browser refuses it, the week stays listed, and the logbook says that it wasn't deleted. A deleted week that another tab is still playing comes back whole with its next finished day.
+You can delete one week, or all weeks at every pace, after confirming. Records and settings stay. A deletion happens then or never, and works on a full disk. If the browser refuses it, the week stays listed, and the logbook says that it wasn't deleted. That's also so if the week is the last trace of a record, and the browser has no room at all to save that record. A deleted week that another tab is still playing comes back whole with its next finished day.
 
 A saved week that can't be read, or that breaks a rule of the game, is left out of everything. The logbook says how many there are, at any pace, and only deleting all weeks removes them. If the browser won't save, you can still play, and the page says so. Such a week stays in that tab's logbook while the page is open, and the next save or deletion tries it again.
 
@@ -63,7 +63,7 @@ Two tabs can have the same week open, but a saved day never changes, so the firs
 - A day takes a few milliseconds to reach the disk. A reload in that time doesn't lose it, but closing the tab or a crash could.
 - If the browser won't save, a notice at the foot of the window says so. On a phone it covers the B gates until it's dismissed.
 - A window that's covered but keeps the focus doesn't pause, so announcements go by behind it.
-- Two tabs that save at the same instant may lose a record. If they're finishing the same day of one week, the later save replaces the other, since both have read the disk before either writes.
+- If two tabs finish the same day of one week at the same instant, the later save replaces the other, since both have read the disk before either writes.
 
 ## The rules, and how they're checked
 
@@ -94,7 +94,7 @@ Days and weeks:
 The report and the findings:
 
 - **Every flight that's counted for you was asked about that day, and you never sent its traveler to a wrong gate.** A kept day counts for the whole group, or one fewer after a slip (day.stet, week.stet). The number that you can keep current is the largest of those counts (findings.stet).
-- A kept day raises the record at its pace to that day's count, if that's larger. No other day changes a record, and none goes down (record_book.stet).
+- A kept day raises the record at its pace to that day's count, if that's larger, and no other day changes a record. **Counting saved weeks leaves each record at least as high as every readable one's number at that pace.** A week that can't be read raises none, and neither step lowers one (record_book.stet). That the page counts every listed week, and saves the records before it deletes one, is only tested.
 - The three kinds of mistake add up to your wrong answers. A habit is only named after three or more, and is never a kind that you didn't make. The sentence about the empty gates also needs three, one of them outdated, and never comes with a "Yes" (findings.stet). The comparison with luck, which decides whether either is said, is only tested.
 - **The findings count each finished day of the listed weeks exactly once, and nothing else.** Each saved week that can be read is listed once, newest first, and choosing a pace keeps just the weeks at that pace (listing.stet).
 - New gate, Swap and Takeover add up to all the questions, and to all the wrong answers, and each percent is the nearest whole one (causes.stet). Which of the three a question goes to is only tested.
@@ -109,7 +109,7 @@ Saved weeks:
 
 - **At the screen.** No claim says what's drawn. That the sign shows the game's announcement, and that the report, the copied result and the logbook show the findings for the right days, is only tested. So is that each control waits for a click or a key, and passes on the gate, group size, pace or week that you chose.
 - **At the browser.** It's trusted to report a hidden tab, a lost focus or an attempt to leave, and to keep time. That the page keeps listening for those, and runs each timer for as long as it should, is only tested. The claims in session.stet and app.stet also assume Stet's model of a page, which is experimental.
-- **At storage.** No claim says what the browser ends up holding. It's only tested that each finished day is saved under its own week, that each record is saved under its own pace, that both can be loaded again, and that only the week you chose is deleted. So is the check on a saved week's travelers. Records that can't be read count as none.
+- **At storage.** No claim says what the browser ends up holding. It's only tested that each finished day is saved under its own week, that each record is saved under its own pace, that both can be loaded again, and that only the week you chose is deleted. So is the check on a saved week's travelers. Saved records that can't be read count as none, until their copies on disk or the logbook's weeks bring them back.
 - **Between tabs.** Another tab could save between a save's read and its write. That a tab hears of another's days, and stops, is only tested.
 
 ### Checked as it runs

@@ -123,8 +123,25 @@ def crash(is_deleted, tab, address):
     player.expect_words("Your record at this pace: 3 flights")
 
 
+def slow_logbook(tab, address):
+    """A week is started while another tab holds up the reading of a lost record."""
+    first = Player(tab.browser, address)
+    first.start_week("Sprint")
+    first.play_day()
+    first.settle()
+    first.read("localStorage.clear(); holdDisk()")
+    second = Player(tab.browser, address)
+    second.start_week("Sprint")
+    first.read("isHolding = false")
+    second.settle()
+    second.play_day()
+    second.end_week()
+    second.wait_until("texts('.stamp') == 'Your record is 2'")
+
+
 if __name__ == "__main__":
     run(*[partial(refused_deletion, row) for row in [2, None]],
         *[partial(unheard_days, days, recover) for days in [1, 2] for recover in [True, False]],
         failed_reads_in_one_tab,
-        *[partial(crash, is_deleted) for is_deleted in [False, True]])
+        *[partial(crash, is_deleted) for is_deleted in [False, True]],
+        slow_logbook)

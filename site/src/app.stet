@@ -5,6 +5,7 @@ import ./game { Game }
 import ./keys
 import ./logbook { Logbook }
 import ./play { Play }
+import ./records
 import ./report { Report }
 import ./session
 import ./sign
@@ -37,11 +38,13 @@ task scroll_to_top {
   Window.scroll("html", 0, 0)
 }
 
-// The notice stays until it's dismissed, or the week is saved after all.
+// The notice stays until it's dismissed, or a later save works.
 task tell_of_refusal {
-  run while archive.has_failed
+  run while archive.has_failed or records.has_failed
+  restart on archive.has_failed
 
-  text = "Your week wasn't saved, since the browser refused."
+  what = if archive.has_failed { "week" } else { "record" }
+  text = "Your {what} wasn't saved, since the browser refused."
   _ = await toasts.show_with_button(text, "Dismiss", kind: :error, duration: 0s)
 }
 

@@ -4,6 +4,7 @@ import json
 import router
 import storage
 import ./entry { Entry }
+import ./records
 import ./saved_week { SavedWeek }
 
 type Stored = missing | damaged | week(SavedWeek)
@@ -25,6 +26,8 @@ live other_tabs = storage.watch("weeks/", on.outside_change: catch_up())
 var is_busy = false
 var was_last_save_refused = false
 
+live on_disk = weeks_on_disk()
+
 pub live weeks = weeks_to_list()
 pub live is_loading = @loaded.is_loading
 pub live is_unavailable = @loaded.is_unavailable
@@ -38,12 +41,17 @@ fn all_ids() -> Set<Text> {
   Set.of(ids).filter(id => @touched.get(id) is not some(:missing) or @unwritten.value.has(id))
 }
 
-fn weeks_to_list() -> Map<Text, SavedWeek> {
-  var listed = copy @loaded.all
+fn weeks_on_disk() -> Map<Text, SavedWeek> {
+  var found = copy @loaded.all
   for id, known in @touched {
-    if known is :week(week) { listed[id] = week } else { _ = listed.swap_remove(id) }
+    if known is :week(week) { found[id] = week } else { _ = found.swap_remove(id) }
   }
 
+  found
+}
+
+fn weeks_to_list() -> Map<Text, SavedWeek> {
+  var listed = copy @on_disk
   for id, week in @unwritten.value {
     if listed.get(id) is some(saved) and not week.may_replace(saved) { continue }
     listed[id] = week
@@ -162,6 +170,7 @@ pub fn delete_all() -> Bool { await erase(all_ids()) }
 fn erase(ids: Set<Text>) -> Bool {
   (loaded_before, unwritten_before) = (copy @loaded.all, copy @unwritten.value)
   is_done = await in_turn(() => {
+    if not await records.save_apart_from(@on_disk.filter((id, _) => ids.has(id))) { return false }
     var erased = List<Text>()
     for id in ids {
       // Hundreds of weeks take a while, in which another tab may add a day to one.

@@ -1,6 +1,6 @@
 import json
 import test_tabs { BrowserTab, css, open_blank_tab, open_tab }
-import ./logbook { delete_all, delete_row, rows, totals }
+import ./logbook { delete_all, delete_row, rows, totals, warnings }
 import ./planner { GroupSize }
 import ./player { Player, all_day, new_player, with_slips }
 import ./saved_week { SavedWeek, entry_of }
@@ -139,10 +139,15 @@ fn records_shown(tab: BrowserTab) -> List<Int> {
 fn number_in(text: Str) -> Int { text.words().list().filter_map(word => word.to_int()).sum() }
 
 // Opens a browser that has these weeks, and only this text for its records.
-fn open_with(weeks: [SavedWeek], records: Str?) -> BrowserTab {
+fn open_with(weeks: [SavedWeek], records: Str?, is_full: Bool = false) -> BrowserTab {
   tab = open_tab("/")
   for at, week in weeks { tab.store_file("weeks/{at}", json.encode(week)) }
   tab.store(:local, "records", records, is_heard: false)
+  for pace in Pace.all {
+    for flights in 1..=8 { tab.store_file("record copies/{pace.name} {flights}", none) }
+  }
+
+  tab.set_storage_full(is_full)
   tab.reload()
   tab
 }
@@ -214,4 +219,22 @@ test "each record is the best that was saved or that the logbook has shown, what
   tab.store(:local, "records", none, is_heard: false)
   tab.reload()
   expect records_shown(tab) == best
+}
+
+test "on a full disk, only a week that's the last trace of a record can't be deleted" {
+  lesser = SavedWeek(entry_of([0], size: 2, pace: :sprint, began_ms: 1))
+  tab = open_with([week_of_3(), lesser], sprint_of_2, is_full: true)
+  expect records_shown(tab) == [0, 0, 3]
+  expect tab.is_visible("Your record wasn't saved, since the browser refused.")
+  tab.click("Logbook")
+  delete_row(tab, 1)
+  expect rows(tab).size == 1 and warnings(tab) == []
+  if each(true, false) { delete_row(tab, 1) } else { delete_all(tab) }
+  expect rows(tab).size == 1 and warnings(tab)[0].contains("wasn't deleted")
+
+  tab.set_storage_full(false)
+  delete_row(tab, 1)
+  expect rows(tab) == [] and warnings(tab) == [] and tab.count(css(".toast")) == 0
+  tab.reload()
+  expect records_shown(tab) == [0, 0, 3]
 }

@@ -54,6 +54,12 @@ fn note_start(entry: Entry) {
   @record_at_start = records.best_at(entry.pace)
 }
 
+// A week may be started before the logbook, which can raise a record, has been read.
+task note_record_once_loaded {
+  await until not records.is_loading
+  if @week.finished_days().is_empty() { @record_at_start = records.best_at(@pace) }
+}
+
 pub fn start_tomorrow() { @current.start_tomorrow() }
 
 pub fn show_report() { @current.show_report() }

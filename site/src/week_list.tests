@@ -191,7 +191,9 @@ test "a week that an earlier version saved is carried on, and keeps all that it 
   expect SavedWeek { ..saved, days: saved.days[..1], groups: saved.groups[..1] }
     == json.decode<SavedWeek>(first_format)
 
-  reported = whole_report(tab)
+  // The saved Monday set the record, and only the week's own report has a stamp.
+  expect tab.texts(css(".stamp")) == ["New record, up from 2"]
+  reported = whole_report(tab).map(part => part.replace("New record, up from 2\n", ""))
   tab.reload()
   tab.click("Logbook")
   tab.click("Jan 9, 2027, 6:30 PM")

@@ -38,13 +38,27 @@ async function settle() {
   while (underWay > 0 || performance.now() - lastBusy < 50)
 }
 
-// The weeks that the browser really has, in the one database that the page has made.
-async function weeksOnDisk() {
-  const result = request => new Promise(done => request.onsuccess = () => done(request.result))
+const result = request => new Promise(done => request.onsuccess = () => done(request.result))
+
+// The files in the one database that the page has made.
+async function openFiles(mode) {
   const database = await result(indexedDB.open((await indexedDB.databases())[0].name))
-  const store = realTransaction.call(database, 'files').objectStore('files')
-  const files = await result(realGetAll.call(store))
+  const transaction = realTransaction.call(database, 'files', mode)
   database.close()
+  return transaction.objectStore('files')
+}
+
+// Keeps every tab waiting for the disk, until `isHolding` is cleared.
+var isHolding = false
+async function holdDisk() {
+  const files = await openFiles('readwrite')
+  const hold = () => { if (isHolding) files.count().onsuccess = hold }
+  isHolding = true
+  hold()
+}
+
+async function weeksOnDisk() {
+  const files = await result(realGetAll.call(await openFiles('readonly')))
   const weeks = files.filter(file => file.key.startsWith('weeks/'))
   return Promise.all(weeks.map(file => new Response(file.body).json()))
 }
