@@ -53,6 +53,7 @@ Two tabs can have the same week open, but a saved day never changes, so the firs
 - Someone who guesses among the empty gates has no old-gate habit. So for a "Yes", outdated gates must also be two standard deviations above blind guessing among the empty gates, counting only the wrong answers that chose one. Otherwise the other two kinds are tried. The luck that's shown is still that of all eleven wrong gates. If, after three or more wrong answers, outdated gates stand out against that luck but not among the empty gates, a sentence under the answer says that such guessing could explain them.
 - The right gate is shown after each answer. Whose gate you chose is kept for the report.
 - If you pause, hide the tab, leave the window or are asked whether to leave during an announcement, the game pauses. When you resume, the announcement is shown again in full, and marked as a repeat.
+- It also pauses if the page stands still for more than one second during an announcement, whatever you saw of it. A shorter stall changes nothing, and nor does one at any other time. The page looks 50 times a second, so a stall that's within a fiftieth of a second of the limit may count too.
 - If you end a week early, the unfinished day is left out of the report.
 
 ## Limits
@@ -80,7 +81,7 @@ Gates and questions:
 
 Time and controls:
 
-- **No announcement goes by unshown.** It ends only when the pace's whole time has passed without a pause, and no click or key skips it. After a pause it's marked as a repeat (game.stet). Its time starts once the browser is drawing the page (session.stet, app.stet).
+- **No announcement goes by unshown.** It ends only when the pace's whole time has passed without a pause, and no click or key skips it. A stall of more than a second pauses it, and a shorter one changes nothing. After a pause it's marked as a repeat (game.stet). Its time starts once the browser is drawing the page, and the page looks for a stall before it ends (session.stet, app.stet). Measuring a stall is only tested.
 - **A week waits while you're away.** It stands still while it's paused or another screen is up, unless you start or carry on one in its place. If you hide the tab, leave the window or are asked whether to leave, it waits for your next move (game.stet, session.stet).
 - **Each of your moves comes only from its own control:** starting a week, carrying one on, dismissing the opening board, choosing a gate, going on to the next day and resuming (app.stet). Only resuming, or starting or carrying on a week, ends a pause (game.stet).
 

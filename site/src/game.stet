@@ -9,6 +9,9 @@ import ./week { Week, could_be_a_week }
 // A double click on the button before mustn't dismiss the opening board unread.
 const shortest_opening = 1s
 
+// If the page stands still for longer during an announcement, the player may not have seen it.
+const longest_stall = 1s
+
 pub const walking_time = 1200ms
 const time_to_read_praise = 1300ms
 const time_to_read_mistake = 3500ms
@@ -199,6 +202,17 @@ pub fn Game.note_absence(edit self) {
   claim not moves_by_itself(self)
 
   if @scene() is :announcement(_) or (@scene() is :outcome(_) and not @is_evening) { @pause() }
+}
+
+// The page has gone for this long without running.
+pub fn Game.note_stall(edit self, length: Duration) {
+  claim if old @scene() is :announcement(_) and length > 1s {
+    @is_paused and @week == old @week
+  } else {
+    identical(self, old self)
+  }
+
+  if @scene() is :announcement(_) and length > longest_stall { @pause() }
 }
 
 // How long the scene has to stay in view before it settles or ends. It's none if it's waiting for

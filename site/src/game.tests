@@ -40,6 +40,16 @@ test "a timer from before a pause counts for nothing, however short the pause" {
   expect game.week.today.at == 2 and not game.is_repeat
 }
 
+test "a stall of over a second pauses an announcement, whose timer then counts for nothing" {
+  var game = at_first_announcement()
+  showing = game.current_showing()
+  game.note_stall(1s)
+  expect game.is_in_view() and game.current_showing() == showing
+  game.note_stall(1001ms)
+  game.note_shown(showing, 2s)
+  expect game.is_paused and game.week.today.at == 1
+}
+
 test "a timer from one week counts for nothing in the next" {
   var game = at_first_announcement()
   showing = game.current_showing()
@@ -74,13 +84,14 @@ test "a question takes no answer while it's paused or off the screen" {
   }
 }
 
-type Event = pause | resume | absence | dismiss | tomorrow | choose(Gate) | timer
+type Event = pause | resume | absence | stall | dismiss | tomorrow | choose(Gate) | timer
 
 fn apply(edit game: Game, event: Event) {
   match event {
     :pause => game.pause()
     :resume => game.resume()
     :absence => game.note_absence()
+    :stall => game.note_stall(10s)
     :dismiss => game.dismiss_opening()
     :tomorrow => game.start_tomorrow()
     :choose(gate) => _ = game.direct_to(gate)

@@ -11,7 +11,11 @@ import ./records
 import ./settings
 import ./sound
 
+// How often the page notes that it's still running, during an announcement.
+const pulse_interval = 20ms
+
 var current = Game()
+var last_pulse = (Clock.monotonic(), Clock.now())
 
 // The seed is drawn ahead, so that the first screen can show Monday's group.
 pub var next_seed = new_seed()
@@ -121,6 +125,22 @@ fn watch_for_absence() {
   @current.note_absence()
 }
 
+task pause_after_stall {
+  run while @current.is_in_view() and @scene is :announcement(_)
+
+  @last_pulse = (Clock.monotonic(), Clock.now())
+  loop {
+    await sleep(pulse_interval)
+    take_pulse()
+  }
+}
+
+// The monotonic clock may stop while the device sleeps, and the other may be set back.
+fn take_pulse() {
+  (ticks, date) = replace(edit @last_pulse, (Clock.monotonic(), Clock.now()))
+  @current.note_stall(max(@last_pulse.0 - ticks, @last_pulse.1 - date))
+}
+
 // After a pause this starts over, so an interrupted announcement gets its whole time again.
 task play_scene {
   restart on @current.current_showing()
@@ -134,6 +154,11 @@ fn play_showing() {
   claim before let_pass(_) { Window.next_frame returned _ }
   claim before Game.note_shown(_, showing, time) {
     last Game.current_showing returned showing and last let_pass(time) returned _
+  }
+
+  // A timer that a stall made late may be the first to run, so the game hears of the stall before.
+  claim before Game.note_shown(_, _, _) {
+    after let_pass(_) returned _ { Game.note_stall called }
   }
 
   showing = @current.current_showing()
@@ -158,6 +183,7 @@ fn play_showing() {
 fn wait_out(showing: Int) {
   time = @current.time_needed() else return
   await let_pass(time)
+  take_pulse()
   @current.note_shown(showing, time)
 }
 
