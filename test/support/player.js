@@ -65,12 +65,18 @@ async function weeksOnDisk() {
 
 const texts = selector => [...document.querySelectorAll(selector)].map(each => each.textContent)
 
-// Plays from the departures by the sign alone, and gets the first few questions wrong. It gives
-// false if the game stops it before the evening.
+// Plays from the departures by the sign alone, and gets the first few questions wrong, each in
+// its own way. It gives false if the game stops it before the evening.
 const playDay = wrong => new Promise(done => {
   const gates = {}, previous = {}
   let last = '', answered = 0
   const move = (city, gate) => [previous[city], gates[city]] = [gates[city], gate]
+  const mistakes = city => {
+    const others = texts('.gate .number').filter(gate => gate != gates[city] && gate != previous[city])
+    const isTaken = gate => Object.values(gates).includes(gate)
+    return [previous[city], others.find(isTaken), others.find(gate => !isTaken(gate))]
+  }
+
   const finish = isOver => { watcher.disconnect(); done(isOver) }
 
   function look() {
@@ -91,7 +97,8 @@ const playDay = wrong => new Promise(done => {
     if (verb == 'and') { move(city, gates[words[2]]); move(words[2], previous[city]) }
     if (verb == 'takes') move(city, previous[words[5]])
     if (verb == 'asks,') {
-      const gate = (answered++ < wrong ? previous : gates)[words[5]]
+      const gate = answered < wrong ? mistakes(words[5])[answered % 3] : gates[words[5]]
+      answered++
       document.querySelector(`[aria-label="Gate ${gate}"]`).click()
     }
   }

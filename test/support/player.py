@@ -42,8 +42,8 @@ class Player(Tab):
     def expect_words(self, words):
         self.wait_until(f"document.body.innerText.includes({json.dumps(words)})")
 
-    def start_week(self, pace):
-        for label in ["2", pace, "Start the week"]:
+    def start_week(self, pace, size=2):
+        for label in [size, pace, "Start the week"]:
             self.click(label)
 
     def play_day(self, wrong=0):
