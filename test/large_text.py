@@ -6,16 +6,27 @@ sys.dont_write_bytecode = True
 from support.chromium import run
 from support.player import Player
 
-# Each is the text's size, and the window's width and height.
-WINDOWS = [(text, width, 700) for text in [20, 24] for width in [320, 360]]
+
+def windows():
+    """Each text size in phones and larger windows, and on both sides of each change of layout."""
+    for text in [16, 20, 24]:
+        changes = [36 * text - 1, 36 * text, 40 * text, 40 * text + 1, 48 * text, 48 * text + 1]
+        for width in [320, 360, 414, 500, *changes, 1920]:
+            for height in [280, 34 * text, 700, 34 * text + 1]:
+                yield text, width, height
 
 
 def collect_scenes(player):
     player.read((pathlib.Path(__file__).parent / "support/misfits.js").read_text())
     player.read("collectScenes()")
-    player.start_week("Sprint", size=8)
-    player.play_day(wrong=3)
-    player.end_week()
+
+    # Monday's cities are the shortest, so these have every size of group on a later day too.
+    for size, slips in [(8, [3, 0, 1, 3, 3]), (2, [2, 0, 1, 0, 0])]:
+        player.start_week("Sprint", size)
+        for wrong in slips:
+            player.play_day(wrong)
+        player.click("See your report")
+        player.click("Play another week")
 
 
 def check(tab, address):
@@ -25,8 +36,9 @@ def check(tab, address):
     for words in ["New gate", "Swap", "Takeover", "Same one again", "Someone else's gate", "is over"]:
         assert words in seen, words
 
+    player.call("Emulation.setEmulatedMedia", features=[{"name": "prefers-reduced-motion", "value": "reduce"}])
     misfits = []
-    for text, width, height in WINDOWS:
+    for text, width, height in windows():
         player.call("Page.setFontSizes", fontSizes={"standard": text})
         player.call("Emulation.setDeviceMetricsOverride", width=width, height=height,
                     deviceScaleFactor=1, mobile=False)

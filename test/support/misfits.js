@@ -1,4 +1,4 @@
-// Keeps a copy of each scene that's played, and measures the copies, for large_text.py.
+// Keeps a copy of the wordiest scene of each kind, and measures the copies, for large_text.py.
 var scenes = new Map()
 
 // Each announcement is paused once, so that its longer heading as a repeat is seen too.
@@ -6,9 +6,10 @@ function collectScenes() {
   new MutationObserver(() => {
     const play = document.querySelector('.play')
     if (!play || play.querySelector('dialog')) return
-    const [heading] = texts('.sign h2'), [sentence = ''] = texts('.sign .sentence')
-    const kind = [heading.replace(/\d/g, '0'), sentence.length, texts('.tag').length].join()
-    if (!scenes.has(kind)) scenes.set(kind, play.cloneNode(true))
+    const [heading] = texts('.sign h2'), length = scene => scene?.querySelector('.sign').textContent.length ?? 0
+    const kind = heading.replace(/\d+/g, '') + texts('.spoken strong') + texts('.hint')
+      + (heading.endsWith('departures') ? texts('.tag').length : '')
+    if (length(play) > length(scenes.get(kind))) scenes.set(kind, play.cloneNode(true))
     if (/^Change(?!.*again)/.test(heading)) setTimeout(() => play.querySelector('[aria-label=Pause]').click())
   }).observe(document.body, {subtree: true, childList: true, characterData: true})
 }
@@ -40,7 +41,6 @@ function misfits() {
   const found = {}
   for (const scene of scenes.values()) {
     document.querySelector('main').replaceChildren(scene)
-    for (const animation of document.getAnimations()) animation.cancel()
     for (const fault of faultsOfScene()) found[fault] ??= `${texts('.sign h2')}, for ${texts('.tag').length}`
   }
 
