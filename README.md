@@ -63,6 +63,7 @@ Two tabs can have the same week open, but a saved day never changes, so the firs
 - The logbook is only in this browser, and goes if the site's data is cleared.
 - A day takes a few milliseconds to reach the disk. A reload in that time doesn't lose it, but closing the tab or a crash could.
 - If the browser won't save, a notice at the foot of the window says so. On a phone it covers the B gates until it's dismissed.
+- The play screen follows the browser's text size only as far as there's room. On a narrow phone, the sign's sentences grow, but the header, the tiles and the map's labels hardly do.
 - A window that's covered but keeps the focus doesn't pause, so announcements go by behind it.
 - If two tabs finish the same day of one week at the same instant, the later save replaces the other, since both have read the disk before either writes.
 
@@ -131,6 +132,7 @@ The planner panics if the script refuses an announcement that it has proposed, o
 - How long each pace is, and how long the opening board and a verdict stay.
 - The evening's sentence, the advice, the comparison with luck, just when the empty gates are mentioned, when the report says "at least", and when it calls a week a record.
 - That nothing on the sign is cut off or covered, in windows from 320 to 2560 pixels wide and at least 280 high, at the browser's usual text size, and that nothing spills out of the report or the logbook.
+- That with text of 16, 20 or 24 pixels, in windows from 320 to 1920 wide, Pause and Sound fit, no labels overlap, nothing on the sign is cut off and the play screen doesn't scroll sideways (test/large_text.py).
 - The page. Its tests use a player that reads only the sign, and shares no code with the game. It gets a whole week right, and the report, chart and table are compared with what it heard and answered. It also gets a day right when every announcement and verdict is interrupted, by the pause button, the P key, a hidden tab, a lost focus or an attempt to leave. Other tests cover keys, records and small screens.
 
 No test listens to the chimes. The page hasn't been tried with a screen reader.

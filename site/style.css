@@ -37,6 +37,13 @@ main {
   background: radial-gradient(90rem 40rem at 50% -10rem, #24325c, var(--night)) no-repeat;
 }
 
+/* Large text grows only while the whole sign fits the window, or its half beside the terminal. */
+html:has(.play) { font-size: min(1rem, max(16px, 100svh / 17.5)); }
+
+@media (max-height: 34rem) and (min-width: 36rem), (max-height: 544px) and (min-width: 576px) {
+  html:has(.play) { font-size: min(1rem, max(16px, 100svh / 17.5), 100vw / 36); }
+}
+
 .verdict-right { --verdict: #5fdc92; }
 .verdict-outdated { --verdict: #ffb03a; }
 .verdict-borrowed { --verdict: #6db6ff; }
@@ -102,4 +109,5 @@ main {
    clear of it. Its button says "Dismiss", so it needs no ×. */
 .toasts { --toasts-inset: auto 0 1rem; margin-inline: auto; }
 body:has(.toast) { padding-bottom: 6rem; }
+.toast, .toast button { font-size: min(0.875rem, 4.4vw); }
 .toast [aria-label="Dismiss"] { display: none; }

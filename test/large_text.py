@@ -11,8 +11,8 @@ def windows():
     """Each text size in phones and larger windows, and on both sides of each change of layout."""
     for text in [16, 20, 24]:
         changes = [36 * text - 1, 36 * text, 40 * text, 40 * text + 1, 48 * text, 48 * text + 1]
-        for width in [320, 360, 414, 500, *changes, 1920]:
-            for height in [280, 34 * text, 700, 34 * text + 1]:
+        for width in sorted({320, 360, 414, 575, 576, *changes, 1920}):
+            for height in [280, 34 * text, 34 * text + 1, 700]:
                 yield text, width, height
 
 
@@ -42,7 +42,7 @@ def check(tab, address):
         player.call("Page.setFontSizes", fontSizes={"standard": text})
         player.call("Emulation.setDeviceMetricsOverride", width=width, height=height,
                     deviceScaleFactor=1, mobile=False)
-        player.wait_until(f"getComputedStyle(document.documentElement).fontSize == '{text}px'")
+        player.wait_until(f"matchMedia('({(width - 1) / text}rem < width < {(width + 1) / text}rem)').matches")
         for fault, scene in player.read("misfits()").items():
             misfits.append(f"{width} by {height}, with text of {text}: {fault}, at {scene}")
     assert not misfits, "\n".join([f"{len(misfits)} misfits", *misfits])

@@ -67,15 +67,18 @@ footer button { padding-inline: 1.25rem; font-size: 1rem; font-weight: 700; }
 
 @keyframes run-out { to { scale: 0 1; } }
 
-/* Here the tiles are sized by the sign and not by the window, since it may have only half of that. */
+/* Here the tiles are sized by the sign and not by the window, since it may have only half of that.
+   The sign's width also limits how far the browser's text size enlarges the rest. */
 @media (max-width: 40rem), (max-height: 34rem) {
-  .sign { height: 14rem; padding: 0.7rem 0.4rem 0.8rem; }
+  .sign { height: 14rem; padding: 0.7rem min(0.4rem, 2vw) 0.8rem; }
+  h2, footer p { font-size: min(0.85rem, 5.5cqw); }
   .headline { font-size: min(1.9rem, 9cqw); }
   .summary .row { font-size: 1.1rem; }
   .summary :global(.marks) { font-size: min(1em, 5.8cqw); }
-  .sentence { font-size: 1.05rem; }
-  footer p { font-size: 0.85rem; }
-  .departures { font-size: 1.15rem; gap: 0.15em 1em; }
+  .sentence { font-size: min(1.05rem, 8cqw); }
+  footer { gap: min(1rem, 6.5cqw); }
+  footer button { padding-inline: min(1.25rem, 8cqw); font-size: min(1rem, 7cqw); }
+  .departures { font-size: min(1.15rem, 7.5cqw); gap: 0.15em 1em; }
   .departures:not(.crowded) { max-width: 12em; }
   .departures.crowded { font-size: min(4.1cqw, 1.1rem); gap: 0.35em 1.1em; }
 }
@@ -84,6 +87,6 @@ footer button { padding-inline: 1.25rem; font-size: 1rem; font-weight: 700; }
   .hint span { display: none; }
 }
 
-@media (max-height: 34rem) and (min-width: 36rem) {
+@media (max-height: 34rem) and (min-width: 36rem), (max-height: 544px) and (min-width: 576px) {
   .sign { height: 100%; }
 }

@@ -9,6 +9,10 @@
   font-weight: 700;
   user-select: none;
   --apron: 22%;
+
+  /* However large the browser's text, a label grows no further than it has room to. */
+  --number-size: min(clamp(1.15rem, 2.4cqw, 1.6rem), 6.1cqw, 8.4cqh);
+  --name-size: min(clamp(0.66rem, 1.6cqw, 0.95rem), 3.6cqw, 4.8cqh);
 }
 
 .hall {
@@ -61,7 +65,7 @@
   background: var(--sign);
   box-shadow: 0 2px 5px rgb(0 0 0 / 0.35);
   color: var(--yellow);
-  font-size: clamp(1.15rem, 2.4cqw, 1.6rem);
+  font-size: var(--number-size);
   font-weight: 700;
   line-height: 1.55;
   text-align: center;
@@ -103,7 +107,7 @@
   padding: 0.1em 0.5em;
   border-radius: 1em;
   color: var(--ink);
-  font-size: clamp(0.66rem, 1.6cqw, 0.95rem);
+  font-size: var(--name-size);
   font-weight: 700;
   line-height: 1.35;
   white-space: nowrap;
@@ -112,7 +116,10 @@
 
 .city { top: 42%; box-shadow: 0 0 0 2px var(--ink); }
 
-ul { margin: 0; padding: 0; list-style: none; --step: min(13%, 84% / var(--count)); }
+/* The gate's number is 124% of the way down its stand, and the city keeps above it. */
+.far .city { top: min(42%, 124% - 0.87 * var(--number-size) - 1.6em); }
+
+ul { margin: 0; padding: 0; list-style: none; --step: min(13cqw, 84cqw / var(--count)); }
 
 .walker {
   position: absolute;
@@ -136,7 +143,7 @@ ul { margin: 0; padding: 0; list-style: none; --step: min(13%, 84% / var(--count
 .walker.away.far { top: 26%; }
 .walker.asker { z-index: 4; }
 .asking .walker:not(.asker) > :global(*) { opacity: 0.45; }
-.tag { top: 100%; }
+.tag { top: 100%; font-size: min(var(--name-size), var(--step) / (0.65 * var(--letters) + 0.45)); }
 
 .bubble {
   bottom: calc(100% + 0.4em);
@@ -155,16 +162,16 @@ ul { margin: 0; padding: 0; list-style: none; --step: min(13%, 84% / var(--count
 }
 
 @media (max-width: 48rem), (max-height: 34rem) {
-  .terminal { height: clamp(17rem, 100dvh - 19.5rem, 32rem); --apron: 17%; }
+  .terminal { height: clamp(min(17rem, 272px), 100dvh - 19.5rem, 32rem); --apron: 17%; }
   .gates { grid-template-rows: 23.5% 23.5%; }
-  ul { --step: min(24%, 96% / var(--count)); }
+  ul { --step: min(24cqw, 96cqw / var(--count)); }
   .city, .tag { padding-inline: 0.3em; }
   .walker.away { top: 69%; left: calc((var(--column) + 0.5) * 100% / 6); scale: 0.75; }
   .walker.away.far { top: 29%; }
   .walker.away .tag { opacity: 0; }
 }
 
-@media (max-height: 34rem) and (min-width: 36rem) {
+@media (max-height: 34rem) and (min-width: 36rem), (max-height: 544px) and (min-width: 576px) {
   .terminal { height: 100%; }
 }
 

@@ -15,7 +15,12 @@ pub view Terminal() {
     <div class="gates" role="group" aria-label="Gates">
       for gate in 0..gate_count { <GateButton gate={Gate(gate)}/> }
     </div>
-    <ul key={session.week.weekday()} aria-label="Your group" style.--count={session.group.size}>
+    <ul
+      key={session.week.weekday()}
+      aria-label="Your group"
+      style.--count={session.group.size}
+      style.--letters={session.group.map(traveler => traveler.city.size).max()}
+    >
       for flight, traveler in session.group key traveler.city {
         <Walker flight={flight} traveler={traveler}/>
       }

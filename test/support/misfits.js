@@ -24,14 +24,15 @@ const allInside = (all, frame) => all.every(box =>
 function faultsOfScene() {
   const page = document.documentElement, [sign] = boxes('.sign'), [terminal] = boxes('.terminal')
   const header = boxes('.calendar li, .tools button'), parts = boxes('.sign :is(h2, p, button, strong, .flaps, .portrait, .marks, small)')
-  const labels = boxes('.gate .number, .gate .city, .walker:not(.away) .tag')
+  const gates = boxes('.gate .number, .gate .city'), labels = [...gates, ...boxes('.walker:not(.away) .tag')]
   return Object.entries({
     'it scrolls sideways': page.scrollWidth > page.clientWidth,
     'the header is out of the window': header.some(box => box.left < 0 || box.right > page.clientWidth),
     'the header overlaps itself': anyOverlap(header),
+    "the gates' labels overlap": anyOverlap(gates),
     'labels overlap': anyOverlap(labels),
     'a label is cut off': !allInside(labels, terminal),
-    'the sign is cut off': !allInside(parts, sign),
+    'the sign is cut off': !allInside(parts, sign) || sign.height > innerHeight,
     'the sign overlaps itself': anyOverlap(parts),
   }).filter(([_, isSo]) => isSo).map(([fault]) => fault)
 }
