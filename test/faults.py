@@ -1,9 +1,10 @@
 #!/usr/bin/env python3
 """Plays the built page in Chromium while it fails in ways that a page test's browser can't."""
-import sys
+import json, sys
 from functools import partial
 
 sys.dont_write_bytecode = True
+from logbook import STORE, week
 from support.chromium import run
 from support.player import Player
 
@@ -43,6 +44,31 @@ def refused_deletion(row, tab, address):
             player.expect_rows(f"Sprint, {TUESDAY}", f"Brisk, {WEDNESDAY}")
             assert player.texts(".logbook dd") == ["2", "24 of 24"]
             player.load()
+
+
+def slow_deletion(tab, address):
+    """The second tab saves a day while the first is only part of the way through deleting all."""
+    first = Player(tab.browser, address)
+    first.settle()
+
+    # They're deleted in the order of their keys, and the newest comes last.
+    newest = {**json.loads(week([2], 0)), "began": "2027-01-01T12:00:00Z", "pace": "sprint"}
+    weeks = [week([8] * 5, 0)] * 99 + [json.dumps(newest)]
+    first.read(f"({STORE})({json.dumps(weeks)})")
+    first.load()
+    first.click("Logbook")
+    second = Player(tab.browser, address)
+    second.click("Logbook")
+    second.carry_on(1)
+    first.settle()
+    first.read("heldBack = []")
+    first.delete(None)
+    first.wait_until("heldBack.length > 0")
+    second.play_day()
+    second.settle()
+    first.read("heldBack.forEach(finish => setTimeout(finish)); heldBack = null")
+    first.expect_words("wasn't deleted")
+    expect_saved(tab, address, f"Sprint, {TUESDAY}")
 
 
 def expect_saved(tab, address, row):
@@ -141,6 +167,7 @@ def slow_logbook(tab, address):
 
 if __name__ == "__main__":
     run(*[partial(refused_deletion, row) for row in [2, None]],
+        slow_deletion,
         *[partial(unheard_days, days, recover) for days in [1, 2] for recover in [True, False]],
         failed_reads_in_one_tab,
         *[partial(crash, is_deleted) for is_deleted in [False, True]],

@@ -20,11 +20,17 @@ for (const [name, kind] of [['get', 'read'], ['getAll', 'read'], ['put', 'write'
   }
 }
 
-// Waits until the page has left its storage alone for a moment.
+// While `heldBack` is a list, the page only hears that a transaction has ended when that's called for.
 const realTransaction = IDBDatabase.prototype.transaction
-var underWay = 0, lastBusy = 0
+var underWay = 0, lastBusy = 0, heldBack = null
 IDBDatabase.prototype.transaction = function (...given) {
   const transaction = realTransaction.apply(this, given)
+  transaction.addEventListener('complete', event => {
+    if (!heldBack) return
+    event.stopImmediatePropagation()
+    heldBack.push(() => transaction.dispatchEvent(new Event('complete')))
+  })
+
   underWay++
   for (const end of ['complete', 'abort']) {
     transaction.addEventListener(end, () => { underWay--; lastBusy = performance.now() })
@@ -33,6 +39,7 @@ IDBDatabase.prototype.transaction = function (...given) {
   return transaction
 }
 
+// Waits until the page has left its storage alone for a moment.
 async function settle() {
   do await new Promise(done => realTimeout(done, 10))
   while (underWay > 0 || performance.now() - lastBusy < 50)
