@@ -44,6 +44,11 @@ From there it's a week like any other. Its days are saved under the same date, a
 
 Two tabs can have the same week open, but a saved day never changes, so the first to finish a day keeps it. The other tab then stops, says why, and offers the logbook, where the week can be carried on from its latest day. A tab reads the week from the disk before each save, so even one that missed the news stops when it finishes its day. If that read fails, the save counts as refused. A day that the browser refused to save gives way in the same manner, and a report whose week has since moved on says so.
 
+## What must always hold
+
+- A saved day is never replaced, apart from two saves at the same instant, and only goes by a deletion that you confirmed after it was saved.
+- Your record never goes down, and is never below what your logbook shows at that pace.
+
 ## Where the brief was silent
 
 - An **outdated gate** is any empty gate that the flight had earlier that day. **Someone else's** is another flight's current gate, even if this flight had it several moves ago. An **invention** is an empty gate that this flight never had, even if another flight once did.
@@ -64,6 +69,9 @@ Two tabs can have the same week open, but a saved day never changes, so the firs
 - A day takes a few milliseconds to reach the disk. A reload in that time doesn't lose it, but closing the tab or a crash could.
 - If the browser won't save, a notice at the foot of the window says so. On a phone it covers the B gates until it's dismissed.
 - The play screen follows the browser's text size only as far as there's room. On a narrow phone, the sign's sentences grow, but the header, the tiles and the map's labels hardly do.
+- A week that one tab couldn't save comes back when that tab next saves, deletes or reloads, even if another tab has deleted it meanwhile.
+- The keys go by the character that's typed. With a layout such as Russian, no gate can be typed and P doesn't pause, and with a French one the digits need Shift. Clicks, taps and Escape work with any.
+- In high contrast, the calendar doesn't show which day is today or which were kept, and the report's bars vanish, though their numbers stay.
 - A window that's covered but keeps the focus doesn't pause, so announcements go by behind it.
 - If two tabs finish the same day of one week at the same instant, the later save replaces the other, since both have read the disk before either writes.
 
@@ -105,7 +113,7 @@ Saved weeks:
 
 - **A saved day never changes.** What's proved is that it reads back as the very day that you played, with the same gates, verdicts and travelers, and nothing drawn afresh (saved_day.stet, saved_week.stet). A week is only written after a read of the disk has succeeded, and has shown that every day there would be kept (archive.stet). That nothing else writes a week is only tested.
 - Only finished days are saved (entry.stet). A saved week is only read if its days keep the rules above, and any week's finished days do (saved_week.stet, week.stet).
-- The logbook's two ways of deleting only run after you've confirmed, and only an answer starts a save (app.stet). A save that was refused or cut short may be finished later.
+- The logbook's two ways of deleting only run after you've confirmed, and only an answer starts a save (app.stet). A save that was refused or cut short may be finished later. That a deletion never is, is only tested.
 
 ### Where the proofs stop
 
@@ -126,6 +134,8 @@ The planner panics if the script refuses an announcement that it has proposed, o
 - The logbook's rows, chart and warnings, with two tabs, damaged weeks, a full disk and the keyboard. One test keeps a week as this version saves it, so that later ones have to show it alike.
 - Carrying on from the page: by click, keyboard and tap, from a week that the first logbook saved, with a fresh day each time and the settings left alone.
 - That when two tabs have one week, the slower doesn't replace the other's days, even after a reload or a refused save.
+- That a deletion happens at once or never, that a failed read replaces no day, and that a record outlasts a killed browser (test/faults.py). test/mishaps.py has two tabs play, delete and reload at random while reads, writes and deletions fail, and checks the disk after each step.
+- That a stall pauses just when it should. test/stall.py stops Chromium, and test/busy.py keeps the page busy at the start, the middle and the end of an announcement.
 - That 500 of the largest weeks open within two seconds of the page's load, and that a reload straight after a day's last answer keeps the day. test/logbook.py tries both in Chromium.
 - That a week can always be finished, whatever was pressed before.
 - That the browser asks before a week is left, and at no other time. test/stay.py reloads, goes Back and closes the tab in Chromium, and stays each time.
@@ -149,4 +159,4 @@ It's in site/src. Most views have a .css file beside them.
 | app, welcome, play, sign, terminal, report, habits, replay, routes, share, logbook, trend, week_list | The screens |
 | figure, scenery, flaps, notice, marks, wording | Drawings and sentences that they share |
 
-Of Stet's parts, it uses the look, icons, dialog, tabs, shortcuts, data_table and the router's `ask_before_leaving`. A gate is typed as two separate shortcuts, since a two-key sequence times out while the player thinks. The day-by-day strip is a plain list and not a data_table, as it's a picture of the group's size whose order mustn't change. Stet has no part for charts, so those are plain SVG.
+Of Stet's parts, it uses the look, icons, dialog, toasts, tabs, shortcuts, data_table and the router's `ask_before_leaving`. A gate is typed as two separate shortcuts, since a two-key sequence times out while the player thinks. The day-by-day strip is a plain list and not a data_table, as it's a picture of the group's size whose order mustn't change. Weeks are read by `storage.records` but not written by it, since it would try a refused deletion again. Stet has no part for charts, so those are plain SVG.

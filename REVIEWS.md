@@ -1,5 +1,7 @@
 # Reviews
 
+The three bugs below have since been fixed, and the questions settled. README.md says what holds now.
+
 ## 2027-01-09, after "Carry on"
 
 Two bugs were found. Each loses saved days without warning, and each takes two tabs and a fault in the browser's storage. None was found with one tab, or with storage that works.
