@@ -67,6 +67,7 @@ Two tabs can have the same week open, but a saved day never changes, so the firs
 - Deleting all weeks takes them one by one, about half a second for 500. If you leave in that time the rest stay, and so does a week that another tab adds a day to.
 - The logbook is only in this browser, and goes if the site's data is cleared.
 - A day takes a few milliseconds to reach the disk. A reload in that time doesn't lose it, but closing the tab or a crash could.
+- A record that's set while the disk is full can be lost with its day, if the browser crashes within a minute.
 - If the browser won't save, a notice at the foot of the window says so. On a phone it covers the B gates until it's dismissed.
 - The play screen follows the browser's text size only as far as there's room. On a narrow phone, the sign's sentences grow, but the header, the tiles and the map's labels hardly do.
 - A week that one tab couldn't save comes back when that tab next saves, deletes or reloads, even if another tab has deleted it meanwhile.
